@@ -1,0 +1,128 @@
+// One game's clocks, record and rulings. It knows nothing of processes, so its rules can be proved.
+import ./kalah { Board, Effects, Pit, Side }
+
+// `increment` is added after each move. `startup` is free time on a turn that launches the bot.
+pub data TimeControl { clock: Duration, increment: Duration, startup: Duration }
+  where 0s < clock <= 24h, 0s <= increment <= 24h, 0s <= startup <= 24h
+
+pub type Fault =
+  | out_of_time
+  | flooded
+  | bad_answer(line: Text)
+  | empty_pit(Pit)
+  | exited(code: Int)
+  | killed(signal: Int)
+  | closed_output
+  | not_launched(why: Text)
+
+pub type Answer = move(Pit) | fault(Fault)
+
+// What came of asking a bot for a move. `waited` is how long it was awake before it answered.
+pub data Reply { answer: Answer, waited: Duration, was_launched: Bool = false } where waited >= 0s
+
+pub type Outcome = won(Side) | drawn | forfeited(Side, Fault)
+
+pub fn Outcome.winner(self) -> Side? {
+  match self {
+    :won(side) => side
+    :drawn => none
+    :forfeited(side, _) => side.opponent()
+  }
+}
+
+// A move that was played, with the board and the mover's clock as it left them.
+pub data Turn {
+  side: Side,
+  pit: Pit,
+  effects: Effects,
+  board: Board,
+  charged: Duration,
+  clock: Duration,
+}
+
+pub type Game {
+  pub readonly control: TimeControl,
+  pub readonly board: Board,
+  pub readonly turns: List<Turn> = [],
+  pub readonly outcome: Outcome? = none,
+  south_clock: Duration,
+  north_clock: Duration,
+}
+  claim @south_clock >= 0s and @north_clock >= 0s
+  // A game that's over on the board has the board's result, and never a forfeit.
+  claim @board.is_over() == (@outcome is some(:won(_) | :drawn))
+  claim if @outcome is some(:won(side)) { @board.store(side) > @board.store(side.opponent()) }
+  claim if @outcome is some(:drawn) { @board.store(:south) == @board.store(:north) }
+
+pub fn Game.new(control: TimeControl) -> Game {
+  Game { control, board: Board.new(), south_clock: control.clock, north_clock: control.clock }
+}
+
+pub fn Game.clock(self, side: Side) -> Duration {
+  if side is :south { @south_clock } else { @north_clock }
+}
+
+// Turns count from 1, and an extra turn has a number of its own.
+pub fn Game.turn_number(self) -> Int { @turns.size + 1 }
+
+// How long the side to move may take.
+pub fn Game.allowance(self, was_launched: Bool) -> Duration {
+  @clock(@board.to_move) + @free_time(was_launched)
+}
+
+fn Game.free_time(self, was_launched: Bool) -> Duration {
+  if was_launched { @control.startup } else { 0s }
+}
+
+// Rules on the reply of the side to move.
+pub fn Game.rule(edit self, reply: Reply) {
+  require @outcome is none
+
+  spec mover = old @board.to_move
+  spec free = if reply.was_launched { old @control.startup } else { 0s }
+  spec is_good = reply.waited - free <= (old self).clock(mover)
+    and reply.answer is :move(chosen)
+    and (old @board).seeds(mover, chosen) > 0
+
+  // A legal move that comes in time is played, and anything else is a forfeit.
+  claim (@outcome is some(:forfeited(_, _))) == not is_good
+  claim @turns.size == old @turns.size + if is_good { 1 } else { 0 }
+  claim if is_good {
+    @turns.last() is some(turn) and reply.answer == :move(turn.pit) and turn.board == @board
+  }
+
+  claim if not is_good { @board == old @board }
+
+  // The side that's waiting can't lose time or forfeit, and the mover pays only for its own wait.
+  claim @clock(mover.opponent()) == (old self).clock(mover.opponent())
+  claim if @outcome is some(:forfeited(side, _)) { side == mover }
+  claim @clock(mover) >= (old self).clock(mover) - reply.waited
+
+  side = @board.to_move
+  charged = max(reply.waited - @free_time(reply.was_launched), 0s)
+  if charged > @clock(side) { return @forfeit(side, :out_of_time) }
+  match reply.answer {
+    :fault(fault) => @forfeit(side, fault)
+    :move(pit) if @board.seeds(side, pit) == 0 => @forfeit(side, :empty_pit(pit))
+    :move(pit) => @play(pit, charged)
+  }
+}
+
+fn Game.forfeit(edit self, side: Side, take fault: Fault) {
+  require @outcome is none
+
+  @outcome = :forfeited(side, fault)
+}
+
+fn Game.play(edit self, pit: Pit, charged: Duration) {
+  proved require @outcome is none and 0s <= charged <= @clock(@board.to_move)
+
+  side = @board.to_move
+  clock = @clock(side) - charged + @control.increment
+  if side is :south { @south_clock = clock } else { @north_clock = clock }
+  effects = @board.play(pit)
+  @turns.push(Turn { side, pit, effects, board: @board, charged, clock })
+  if @board.is_over() {
+    @outcome = if @board.leader() is some(winner) { :won(winner) } else { :drawn }
+  }
+}
