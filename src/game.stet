@@ -12,8 +12,8 @@ pub type Fault =
   | empty_pit(Pit)
   | exited(code: Int)
   | killed(signal: Int)
-  | closed_output
   | not_launched(why: Text)
+  | would_not_freeze
 
 pub type Answer = move(Pit) | fault(Fault)
 
@@ -108,7 +108,8 @@ pub fn Game.rule(edit self, reply: Reply) {
   }
 }
 
-fn Game.forfeit(edit self, side: Side, take fault: Fault) {
+// A game that has ended can't be forfeited, whatever a bot does afterward.
+pub fn Game.forfeit(edit self, side: Side, take fault: Fault) {
   require @outcome is none
 
   @outcome = :forfeited(side, fault)

@@ -1,0 +1,97 @@
+// Plays one game: wakes each bot in turn, times it, and freezes it again.
+import ./game { Answer, Fault, Game, Reply }
+import ./kalah { Side }
+import ./protocol { Inbox }
+
+// The two bots of a game. `:broken` reports trouble that's the referee's, and not a bot's.
+pub port Bots {
+  // Sends the request, and lets the bot run. A bot is launched on its first turn.
+  wake(side: Side, request: Str) within forever
+    -> resumed | launched | not_launched(Text) | broken(Text)
+
+  // Waits up to `wait` for output, and returns what came, which may be nothing. It only says that
+  // the bot has died once all of its output has been returned.
+  listen(side: Side, wait: Duration) within forever -> output(List<u8>) | died(Fault) | broken(Text)
+
+  // Returns :frozen once neither the bot nor any of its helpers can run.
+  freeze(side: Side) within forever -> frozen | refused(Fault) | broken(Text)
+}
+
+// Why a game was left unfinished. Neither bot is to blame.
+pub type Stoppage = interrupted | broken(why: Text)
+
+// Time is charged a tick at a time. A tick that overruns by more than `max_overrun` means that the
+// referee itself was held up, and might have left an answer unread, so the rest isn't charged.
+const tick = 20ms
+const max_overrun = 5ms
+
+pub fn play(edit game: Game) {
+  claim succeeds == (game.outcome is not none)
+
+  var inboxes = [Inbox.new(), Inbox.new()]
+  while game.outcome is none {
+    side = game.board.to_move
+    reply = ask(game, edit inboxes[Int(side)])
+    game.rule(reply)
+    if game.outcome is not none or game.board.to_move == side { continue }
+    match Bots.freeze(side) {
+      :frozen => {}
+      :refused(fault) => game.forfeit(side, fault)
+      :broken(why) => fail Stoppage.broken(why)
+      :canceled | :timed_out => fail Stoppage.interrupted
+      :malformed => panic("Bots is provided in this process")
+    }
+  }
+}
+
+// Asks the side to move for its move.
+fn ask(game: Game, edit inbox: Inbox) -> Reply {
+  side = game.board.to_move
+  was_launched = match Bots.wake(side, protocol.request(game)) {
+    :resumed => false
+    :launched => true
+    :not_launched(why) => return Reply { answer: :fault(:not_launched(why)), waited: 0s }
+    :broken(why) => fail Stoppage.broken(why)
+    :canceled | :timed_out => fail Stoppage.interrupted
+    :malformed => panic("Bots is provided in this process")
+  }
+
+  allowance = game.allowance(was_launched)
+  (answer, waited) = wait_for_answer(side, game.turn_number(), allowance, edit inbox)
+  Reply { answer, waited, was_launched }
+}
+
+// Returns the answer and how long it took.
+fn wait_for_answer(
+  side: Side,
+  turn: Int,
+  allowance: Duration,
+  edit inbox: Inbox,
+) -> (Answer, Duration) {
+  require allowance >= 0s
+
+  // An answer that the referee has found is never ruled late.
+  claim if succeeds { 0s <= result.1 <= allowance }
+
+  var waited = 0s, last_look = Clock.monotonic(), has_time = true
+  loop {
+    if inbox.take_answer(turn, has_ended: false) is some(answer) { return (answer, waited) }
+    if not has_time { return (:fault(:out_of_time), waited) }
+
+    // When time is up there's one more look, with no wait, for an answer that's already in the
+    // pipe.
+    wait = min(allowance - waited, tick)
+    has_time = wait > 0s
+    heard = Bots.listen(side, wait)
+    now = Clock.monotonic()
+    waited = min(waited + (now - last_look).clamp(0s, wait + max_overrun), allowance)
+    last_look = now
+    match heard {
+      :output(bytes) => inbox.add(bytes)
+      :died(fault) => return (inbox.take_answer(turn, has_ended: true) else :fault(fault), waited)
+      :broken(why) => fail Stoppage.broken(why)
+      :canceled | :timed_out => fail Stoppage.interrupted
+      :malformed => panic("Bots is provided in this process")
+    }
+  }
+}

@@ -1,0 +1,133 @@
+import sim
+import tasks
+import ./game { TimeControl }
+
+type Step =
+  | think(Duration)
+  | say(Text)
+  | answer  // with the first legal move
+  | exit
+  | hold_up_referee(Duration)
+
+// A bot takes its steps while it's awake. When it has none left, it answers each request at once.
+type FakeBot {
+  steps: List<Step>,
+  request: Text = "",
+  is_launched: Bool = false,
+  is_awake: Bool = false,
+  can_freeze: Bool = true,
+}
+
+type FakeBots { bots: [FakeBot; 2] }
+
+fn first_legal_move(request: Str) -> Text {
+  words = request.words().list()
+  index = words[3..9].find_where(seeds => seeds != "0") else panic("there's a legal move")
+  "move {words[1]} {index + 1}\n"
+}
+
+FakeBots is Bots {
+  fn wake(edit self, side: Side, request: Str) -> Bots.wake {
+    expect not @bots[Int(side.opponent())].is_awake  // The two never run at once.
+    _ = tasks.sleep(1h)  // Nobody may be charged for the time that waking and freezing take.
+    edit bot = @bots[Int(side)]
+    bot.request = request
+    bot.is_awake = true
+    if replace(edit bot.is_launched, true) { :resumed } else { :launched }
+  }
+
+  fn listen(edit self, side: Side, wait: Duration) -> Bots.listen {
+    edit bot = @bots[Int(side)]
+    match if bot.steps.is_empty() { Step.answer } else { bot.steps.remove(0) } {
+      :think(time) => {
+        _ = tasks.sleep(min(time, wait))
+        if time > wait { bot.steps.insert(0, :think(time - wait)) }
+        :output([])
+      }
+      :say(text) => :output(text.into_bytes())
+      :answer => :output(first_legal_move(bot.request).into_bytes())
+      :exit => :died(:exited(0))
+      :hold_up_referee(time) => {
+        _ = tasks.sleep(time)
+        :output([])
+      }
+    }
+  }
+
+  fn freeze(edit self, side: Side) -> Bots.freeze {
+    _ = tasks.sleep(1h)
+    edit bot = @bots[Int(side)]
+    if not bot.can_freeze { return :refused(:would_not_freeze) }
+    bot.is_awake = false
+    :frozen
+  }
+}
+
+fn game_between(take south: FakeBot, take north: FakeBot) -> Game {
+  sim.set_max_delay(0ms)
+  var game = Game.new(TimeControl { clock: 1s, increment: 0s, startup: 100ms })
+  with Bots = FakeBots { bots: [south, north] } { play(edit game) }
+  game
+}
+
+fn game_of(take south: List<Step>, take north: List<Step>) -> Game {
+  game_between(FakeBot { steps: south }, FakeBot { steps: north })
+}
+
+test "each bot is charged for its own thinking and nothing else" {
+  game = game_of([:think(400ms), :answer, :think(50ms)], [:think(70ms)])
+  expect game.board.is_over()
+  expect game.clock(:south) == 650ms and game.clock(:north) == 1s
+}
+
+test "an answer that's in the pipe when time runs out counts" {
+  expect game_of([:think(1100ms)], []).board.is_over()
+  expect game_of([:think(1101ms)], []).outcome == :forfeited(:south, :out_of_time)
+}
+
+test "a bot isn't charged while the referee is held up" {
+  game = game_of([:answer, :hold_up_referee(1m)], [])
+  expect game.board.is_over() and game.clock(:south) == 975ms
+}
+
+test "a bot forfeits if it floods, dies or won't freeze" {
+  expect game_of([], [:say("y\n".repeat(3000))]).outcome == :forfeited(:north, :flooded)
+  expect game_of([:answer, :exit], []).outcome == :forfeited(:south, :exited(0))
+  expect game_between(FakeBot { steps: [] }, FakeBot { steps: [], can_freeze: false }).outcome
+    == :forfeited(:north, :would_not_freeze)
+}
+
+test "when both misbehave, the one whose turn comes first forfeits" {
+  expect game_of([:answer, :exit], [:think(1h)]).outcome == :forfeited(:north, :out_of_time)
+}
+
+test "nothing that a bot does after its last move changes the result" {
+  clean = game_of([], [])
+  last = clean.turns[clean.turns.size - 1]
+  earlier = clean.turns.count(turn => turn.side == last.side) - 1
+  move = "move {clean.turns.size} {last.pit}"
+  ending: List<Step> = match each(0..3) {
+    0 => [:say("{move}\n"), :exit]
+    1 => [:say(move), :exit]
+    else => [:say("{move}\n" + "y\n".repeat(3000))]
+  }
+
+  steps = List.filled(earlier, Step.answer) + ending
+  game = if last.side is :south { game_of(steps, []) } else { game_of([], steps) }
+  expect game.outcome == clean.outcome and game.outcome is some(:won(_))
+}
+
+test "a bot that answers promptly never forfeits, whatever its opponent does" (steps: List<Step>) {
+  game = game_of([], steps.filter(step => step is not :hold_up_referee(_)))
+  expect game.outcome is not none and game.outcome is not some(:forfeited(:south, _))
+  expect game.clock(:south) == 1s
+}
+
+test "an interrupted game has no outcome" {
+  var game = Game.new(TimeControl { clock: 1s, increment: 0s, startup: 0s })
+  with Bots = FakeBots { bots: [FakeBot { steps: [] }, FakeBot { steps: [] }] } {
+    expect tasks.limit_waits(5h, () => play(edit game)) fails :interrupted
+  }
+
+  expect game.outcome is none and not game.turns.is_empty()
+}
