@@ -1,0 +1,70 @@
+// One running copy of a member's bot.
+import exec
+import net
+import system
+import tasks
+import ./game { Fault }
+import ./protocol
+
+// Dropping a Bot kills it, along with all that it started.
+pub type Bot { child: exec.Child, input: net.ConnId, output: net.ConnId }
+
+pub type LaunchError = bots_fault(why: Text) | referees_fault(system.FsError)
+
+pub fn Bot.launch(command: exec.Command) -> Bot {
+  // A tree is a process group with a watcher. That kills all the bot's descendants when the bot
+  // exits or the referee does, even if the referee gets SIGKILL.
+  options = exec.Start { input: :pipe, output: :pipe, group: :tree(0s) }
+  child = match exec.start(command, options) {
+    :started(started) => started
+    :not_runnable =>
+      fail LaunchError.bots_fault("it's neither a binary nor a script with a #! line")
+    :failed(:missing) => fail LaunchError.bots_fault("it or its interpreter is missing")
+    :failed(:denied) => fail LaunchError.bots_fault("it isn't executable")
+    :failed(cause) => fail LaunchError.referees_fault(cause)
+  }
+
+  input = Exec.stream(child, :input) else panic("the input is a pipe")
+  output = Exec.stream(child, :output) else panic("the output is a pipe")
+  Bot { child, input, output }
+}
+
+// Never waits, so a bot that doesn't read can't hold up the referee. A closed or full pipe isn't a
+// fault in itself, since the bot's answer may already be on its way.
+pub fn Bot.send(self, request: Str) { _ = Net.write_some(@input, request) }
+
+// Appends the output that comes within `wait`. Returns how the bot died, once none is left.
+pub fn Bot.listen(self, wait: Duration, edit output: List<u8>) -> Fault? {
+  // This is asked before the read, or a move that's followed at once by an exit could be missed.
+  had_ended = Exec.has_ended(@child)
+  if Net.read_some(@output, edit output, protocol.max_turn_bytes) is :ok(count) and count > 0 {
+    return none
+  }
+
+  if had_ended { return @cause_of_death() }
+  tasks.limit_waits(wait, () => {
+    if Net.read(@output, edit output, protocol.max_turn_bytes) is :closed | :malformed {
+      _ = Exec.wait_without_reaping(@child)
+    }
+  })
+
+  none
+}
+
+// Returns none if the task was canceled.
+fn Bot.cause_of_death(self) -> Fault? {
+  _ = Exec.killed_leftovers(@child)  // Asking keeps the runtime from warning about them.
+  match exec.wait_for_end(@child) {
+    :exited(code) => :exited(code)
+    :killed(signal) => :killed(signal)
+    :timed_out => none
+    :gone => panic("a bot's death is only reported once")
+  }
+}
+
+// These fail only if the bot has exited, which its next turn will show.
+pub fn Bot.freeze(self) { _ = Exec.signal(@child, :stop, true) }
+pub fn Bot.thaw(self) { _ = Exec.signal(@child, :cont, true) }
+
+// SIGKILL works on a frozen process too, so a bot never runs again after its last turn.
+pub fn Bot.kill(take self) { _ = exec.stop(@child, :kill, 0s) }

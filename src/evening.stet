@@ -1,0 +1,69 @@
+// Plays the round robin, and saves the results as it goes.
+import error
+import exec
+import io
+import ./game { Game, TimeControl }
+import ./referee { Bots }
+import ./report { Heading }
+import ./seats { Seats }
+import ./tournament { Pairing, Result }
+
+pub data Entrant { name: Text, command: exec.Command }
+
+pub type Evening {
+  entrants: List<Entrant>,
+  control: TimeControl,
+  folder: Path,
+  results: List<Result> = [],
+  summaries: Text = "",
+}
+
+pub fn Evening.new(
+  take entrants: List<Entrant>,
+  control: TimeControl,
+  take folder: Path,
+) -> Evening {
+  Evening { entrants, control, folder }
+}
+
+// Plays every game, unless the task is canceled first.
+pub fn Evening.play(edit self) {
+  for index, pairing in tournament.schedule(@entrants.size) {
+    @play_game(index + 1, pairing) catch referee.Stoppage(stoppage) {
+      :broken(why) = stoppage else return
+      fail error.other("{why}")
+    }
+  }
+}
+
+fn Evening.play_game(edit self, number: Int, pairing: Pairing) {
+  south = @entrants[pairing.south]
+  north = @entrants[pairing.north]
+  heading = Heading { number, south: south.name, north: north.name }
+  var game = Game.new(@control), seats = Seats.new(south.command, north.command)
+  var stoppage: referee.Stoppage? = none
+  with Bots = edit seats {
+    referee.play(edit game) catch e { stoppage = e }
+  }
+
+  // No bot is left by the time anything is saved or printed, as those can block or fail.
+  seats.clear()
+  as_cleanup(() => @record(heading, pairing, game))
+  if stoppage is some(reason) { fail reason }
+}
+
+fn Evening.record(edit self, heading: Heading, pairing: Pairing, game: Game) {
+  if game.outcome is some(outcome) { @results.push(Result { pairing, outcome }) }
+  summary = report.summary(heading, game)
+  @summaries.add("{summary}\n")
+  replay_name = "game-{heading.number.zero_pad(3)}.txt"
+  io.save("{@folder}/{replay_name}", report.replay(heading, game))
+  io.save("{@folder}/standings.txt", "{@standings()}\n{@summaries}")
+  Console.print(summary)
+}
+
+pub fn Evening.standings(self) -> Text {
+  names = @entrants.map(entrant => entrant.name)
+  rows = report.standings_table(names, tournament.standings(names.size, @results))
+  "Standings after {@results.size} of {names.size * (names.size - 1)} games\n{rows}"
+}

@@ -1,0 +1,60 @@
+// These run the real main with scripted bots. The scripts in test/ use real processes.
+import exec { Script }
+import server/scenarios { CommandResult, read_file, run_command, write_file }
+
+test bot_name {
+  "bots/greedy.sh"  => "greedy"
+  "my.bots/v1.2.py" => "v1.2"
+  "deep"            => "deep"
+  "./.hidden"       => ".hidden"
+}
+
+with scenarios
+
+fn with_bots(scene: fn()) {
+  scenarios.run(main, autostart: false, () => {
+    Exec.only_scripts = true
+    Exec.register("./slow", Script { steps: [:sleep(1h)] })
+    Exec.register("./quitter", Script { code: 3 })
+    scene()
+  })
+}
+
+test "the tournament carries on after a forfeit, and saves its results" {
+  with_bots(() => {
+    games = """
+      Game 1, slow v quitter: quitter wins by forfeit, as slow ran out of time
+      Game 2, quitter v slow: slow wins by forfeit, as quitter died (exit code 3)
+
+      """
+    standings = """
+      Standings after 2 of 2 games
+      Rank  Bot      Points  Played  Won  Drawn  Lost  Forfeited
+         1  slow          2       2    1      0     1          1
+         1  quitter       2       2    1      0     1          1
+
+      """
+
+    expect run_command("slow quitter") == CommandResult { stdout: "{games}\n{standings}" }
+    expect read_file("results/standings.txt") == "{standings}\n{games}"
+    expect read_file("results/game-002.txt")?.contains("1. quitter died (exit code 3)") == true
+  })
+}
+
+fn refusal(arguments: Str) -> Text {
+  result = run_command(arguments)
+  expect result.exit_code == 2 and Exec.calls.is_empty()
+  result.stderr
+}
+
+test "a mistake on the command line is refused before any game" {
+  with_bots(() => {
+    expect refusal("slow").contains("at least two bots")
+    expect refusal("slow quitter --clock 0s").contains("above 0s")
+    expect refusal("slow ./slow") == "referee: two bots are named slow\n"
+    expect refusal("slow typo") == "referee: can't run typo: no such file or folder\n"
+
+    write_file("old/standings.txt", "last week")
+    expect refusal("slow quitter --out old").contains(`"old" isn't empty`)
+  })
+}

@@ -1,0 +1,59 @@
+// Provides the referee's two bots as real processes.
+import exec
+import tasks
+import ./bot { Bot }
+import ./kalah { Side }
+import ./referee { Bots }
+
+// `bot` is none until its first turn.
+type Seat { command: exec.Command, bot: Bot? = none }
+
+pub type Seats { seats: [Seat; 2] }
+
+pub fn Seats.new(take south: exec.Command, take north: exec.Command) -> Seats {
+  Seats { seats: [Seat { command: south }, Seat { command: north }] }
+}
+
+pub Seats is Bots {
+  fn wake(edit self, side: Side, request: Str) -> Bots.wake {
+    edit seat = @seats[Int(side)]
+    if seat.bot is some(frozen) {
+      frozen.send(request)
+      frozen.thaw()
+      return :resumed
+    }
+
+    launched = Bot.launch(seat.command) catch e {
+      return match e {
+        :bots_fault(why) => :not_launched(why)
+        :referees_fault(:canceled) => :canceled
+        :referees_fault(cause) => :broken("can't start a process: {cause}")
+      }
+    }
+
+    launched.send(request)
+    seat.bot = launched
+    :launched
+  }
+
+  fn listen(edit self, side: Side, wait: Duration) -> Bots.listen {
+    awake = @seats[Int(side)].bot else panic("a bot is woken before it's heard")
+    var output = List<u8>()
+    death = awake.listen(wait, edit output)
+    if death is some(fault) { return :died(fault) }
+    if output.is_empty() and tasks.is_canceled() { :canceled } else { :output(output) }
+  }
+
+  fn freeze(edit self, side: Side) -> Bots.freeze {
+    awake = @seats[Int(side)].bot else panic("a bot is woken before it's frozen")
+    awake.freeze()
+    :frozen
+  }
+}
+
+// Kills both bots.
+pub fn Seats.clear(edit self) {
+  for edit seat in @seats {
+    if seat.bot.take() is some(launched) { launched.kill() }
+  }
+}
