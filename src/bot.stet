@@ -24,6 +24,9 @@ pub fn Bot.launch(command: exec.Command) -> Bot {
     :failed(cause) => fail LaunchError.referees_fault(cause)
   }
 
+  // The bot's pid then names its group until the Bot is dropped. It also keeps the runtime from
+  // warning the organizer that helpers were killed, which is routine here.
+  Exec.defer_reaping(child, true)
   input = Exec.stream(child, :input) else panic("the input is a pipe")
   output = Exec.stream(child, :output) else panic("the output is a pipe")
   Bot { child, input, output }
@@ -53,12 +56,11 @@ pub fn Bot.listen(self, wait: Duration, edit output: List<u8>) -> Fault? {
 
 // Returns none if the task was canceled.
 fn Bot.cause_of_death(self) -> Fault? {
-  _ = Exec.killed_leftovers(@child)  // Asking keeps the runtime from warning about them.
   match exec.wait_for_end(@child) {
     :exited(code) => :exited(code)
     :killed(signal) => :killed(signal)
     :timed_out => none
-    :gone => panic("a bot's death is only reported once")
+    :gone => panic("reaping is deferred")
   }
 }
 
@@ -67,4 +69,7 @@ pub fn Bot.freeze(self) { _ = Exec.signal(@child, :stop, true) }
 pub fn Bot.thaw(self) { _ = Exec.signal(@child, :cont, true) }
 
 // SIGKILL works on a frozen process too, so a bot never runs again after its last turn.
-pub fn Bot.kill(take self) { _ = exec.stop(@child, :kill, 0s) }
+pub fn Bot.kill(take self) {
+  _ = Exec.signal(@child, :kill, true)
+  _ = tasks.uncanceled(5s, () => exec.wait_for_end(@child))
+}
