@@ -1,0 +1,102 @@
+// Reads the machine's processes from /proc.
+import io
+
+// `:held` is an uninterruptible wait in the kernel, as a parent's is during vfork. Such a process
+// can't stop yet, but once it has been sent SIGSTOP it won't run any more of its own code.
+pub type State = running | held | stopped | dead
+
+// `pid` and `start_time` together name one process, even after its pid has been reused.
+pub data Entry { pid: Int, start_time: Int, parent: Int, state: State, threads: Int }
+
+table state_of(letter: Str) -> State {
+  "D"        => :held
+  "T" or "t" => :stopped
+  "Z" or "X" => :dead
+  else       => :running
+}
+
+fn parse_stat(stat: [u8]) -> Entry? {
+  // The second field is a name in parentheses. A process can put anything there, even ") T 1".
+  text = stat.utf8_lossy()
+  fields = (try text.cut_last(')').1).words().list()
+  Entry {
+    pid: try text.cut(' ').0.to_int(),
+    state: state_of(try fields.get(0)),
+    parent: try fields.get(1)?.to_int(),
+    threads: try fields.get(17)?.to_int(),
+    start_time: try fields.get(19)?.to_int(),
+  }
+}
+
+// Returns none if the process has gone, or is another user's and hidden.
+fn read_file(folder: Path, name: Str) -> List<u8>? {
+  io.read("{folder}/{name}") catch e {
+    // A process that goes during the read gives an error of its own, and not always `:missing`.
+    if e.reason is :missing | :denied or not io.exists(folder) { return none }
+    fail e
+  }
+}
+
+fn read_entry(folder: Path) -> Entry? {
+  stat = try read_file(folder, "stat")
+  parse_stat(stat) else fail io.error(folder, :invalid)
+}
+
+// Enough for any ordinary machine to hold still for one listing.
+const max_listings = 10
+
+// Returns every process by its pid. The states are those of their first threads.
+pub fn snapshot() -> Map<Int, Entry> {
+  var table = Map<Int, Entry>(), seen = Set<Int>()
+
+  // A process may fork and exit between the listing and the read, so list again for its child.
+  for _ in 0..max_listings {
+    fresh =
+      io.list_names("/proc").filter_map(name => name.to_int()).filter(pid => not seen.has(pid))
+    if fresh.is_empty() { break }
+    seen.extend(fresh)
+
+    // Whoever's parent has exited since it was read now has another one.
+    for pid in fresh { refresh(edit table, pid) }
+    for orphan in table.values().filter(entry => not table.has(entry.parent)) {
+      refresh(edit table, orphan.pid)
+    }
+  }
+
+  table
+}
+
+fn refresh(edit table: Map<Int, Entry>, pid: Int) {
+  if read_entry("/proc/{pid}") is some(entry) { table[pid] = entry } else { table.swap_remove(pid) }
+}
+
+// Returns the state of a whole process. Its first thread may stop or exit before the others do.
+pub fn Entry.overall_state(self) -> State {
+  if @threads <= 1 { return @state }
+  folder: Path = "/proc/{@pid}/task"
+  names = io.list_names(folder) catch e {
+    if io.exists(folder) { fail e }
+    return :dead
+  }
+
+  states = names.filter_map(name => read_entry("{folder}/{name}")?.state)
+  for state in State.all {
+    if states.has(state) { return state }
+  }
+
+  :dead
+}
+
+// Returns all the processes below `ancestor`, with each parent before its children.
+pub fn descendants(table: Map<Int, Entry>, ancestor: Int) -> List<Entry> {
+  var children = Map<Int, List<Entry>>()
+  for _, entry in table { children.get_or_insert(entry.parent, []).push(entry) }
+
+  var found = children.swap_remove(ancestor) else [], next = 0
+  while next < found.size {
+    if children.swap_remove(found[next].pid) is some(below) { found.append(below) }
+    next += 1
+  }
+
+  found
+}
