@@ -3,11 +3,12 @@ import exec
 import net
 import system
 import tasks
+import ./freezer { Family }
 import ./game { Fault }
 import ./protocol
 
 // Dropping a Bot kills it, along with all that it started.
-pub type Bot { child: exec.Child, input: net.ConnId, output: net.ConnId }
+pub type Bot { child: exec.Child, input: net.ConnId, output: net.ConnId, frozen: Family? = none }
 
 pub type LaunchError = bots_fault(why: Text) | referees_fault(system.FsError)
 
@@ -64,9 +65,22 @@ fn Bot.cause_of_death(self) -> Fault? {
   }
 }
 
-// These fail only if the bot has exited, which its next turn will show.
-pub fn Bot.freeze(self) { _ = Exec.signal(@child, :stop, true) }
-pub fn Bot.thaw(self) { _ = Exec.signal(@child, :cont, true) }
+// Returns a fault if the bot can't be frozen. One that has exited is only judged on its next turn,
+// which may never come.
+pub fn Bot.freeze(edit self) -> Fault? {
+  match freezer.freeze(@child) {
+    :frozen(family) => @frozen = family
+    :exited => {}
+    :refused(fault) => return fault
+  }
+
+  none
+}
+
+// Does nothing on an extra turn, since the bot is still awake.
+pub fn Bot.thaw(edit self) {
+  if @frozen.take() is some(family) { family.thaw() }
+}
 
 // SIGKILL works on a frozen process too, so a bot never runs again after its last turn.
 pub fn Bot.kill(take self) {

@@ -14,6 +14,7 @@ pub type Fault =
   | killed(signal: Int)
   | not_launched(why: Text)
   | would_not_freeze
+  | too_many_helpers
 
 pub type Answer = move(Pit) | fault(Fault)
 

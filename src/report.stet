@@ -1,6 +1,7 @@
 // The text that members read: results, replays and standings.
 import unicode
 import unix
+import ./freezer
 import ./game { Fault, Game, Turn }
 import ./kalah { Board, Side }
 import ./protocol
@@ -38,6 +39,7 @@ fn reason(fault: Fault) -> Text {
     :killed(signal) => "died ({signal_name(signal)})"
     :not_launched(why) => "couldn't be launched ({why})"
     :would_not_freeze => "couldn't be frozen"
+    :too_many_helpers => "had over {freezer.max_threads} processes and threads"
   }
 }
 

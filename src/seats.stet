@@ -17,7 +17,7 @@ pub fn Seats.new(take south: exec.Command, take north: exec.Command) -> Seats {
 pub Seats is Bots {
   fn wake(edit self, side: Side, request: Str) -> Bots.wake {
     edit seat = @seats[Int(side)]
-    if seat.bot is some(frozen) {
+    if edit seat.bot is some(frozen) {
       frozen.send(request)
       frozen.thaw()
       return :resumed
@@ -45,9 +45,12 @@ pub Seats is Bots {
   }
 
   fn freeze(edit self, side: Side) -> Bots.freeze {
-    awake = @seats[Int(side)].bot else panic("a bot is woken before it's frozen")
-    awake.freeze()
-    :frozen
+    edit awake = @seats[Int(side)].bot else panic("a bot is woken before it's frozen")
+    refusal = awake.freeze() catch e {
+      return if e.reason is :canceled { :canceled } else { :broken("can't freeze a bot: {e}") }
+    }
+
+    if refusal is some(fault) { :refused(fault) } else { :frozen }
   }
 }
 

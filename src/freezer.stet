@@ -1,0 +1,71 @@
+// Freezes and thaws a bot with all its helpers, including those that have left its process group.
+import exec
+import io
+import tasks
+import unix
+import ./game { Fault }
+import ./process_table { Entry }
+
+// Frozen processes still use up the machine's pids, and the opponent needs some too.
+pub const max_threads = 500
+
+// A stop takes effect only when the process is next scheduled, so allow a busy machine about 5 s.
+const max_attempts = 500
+
+// The processes that were frozen, with each parent before its children.
+pub type Family { members: List<Entry> = [] }
+
+pub type Freezing = frozen(Family) | exited | refused(Fault)
+
+// Returns only once it has seen that nothing of the bot's can run. `bot` has to be a tree.
+pub fn freeze(bot: exec.Child) -> Freezing {
+  // This stops the whole group at once. It fails only if the bot has exited.
+  _ = Exec.signal(bot, :stop, true)
+
+  var signaled = Set<(Int, Int)>()
+  for attempt in 0..max_attempts {
+    if Exec.has_ended(bot) { return :exited }
+    leader = Exec.pid(bot)
+    members = members_of(leader)
+    if members.sum(member => member.threads) > max_threads { return :refused(:too_many_helpers) }
+
+    // A bot that's exiting is waited for, since its helpers are only gone once it has ended.
+    var is_settled = members.any(member => member.pid == leader)
+    for member in members {
+      // One that's still running may have forked, or thawed another, so look again afterward.
+      if signaled.add((member.pid, member.start_time)) or member.state is :running {
+        is_settled = false
+      }
+
+      send(member, :stop)
+    }
+
+    if is_settled { return :frozen(Family { members }) }
+    if tasks.sleep(min(attempt * 1ms, 10ms)) is not :woke { fail io.error("/proc", :canceled) }
+  }
+
+  :refused(:would_not_freeze)
+}
+
+// Children go first, so that no parent sees one of them stopped.
+pub fn Family.thaw(self) {
+  for member in reverse @members { send(member, :cont) }
+}
+
+// Returns the bot's live processes. They're all below its parent, the tree's watcher, which adopts
+// any that are orphaned.
+fn members_of(leader: Int) -> List<Entry> {
+  table = process_table.snapshot()
+  watcher = table.get(leader)?.parent else return []
+
+  // If the watcher was killed, the bot has another parent, whose other children aren't the bot's.
+  if table.get(watcher)?.parent != Process.pid() { return [] }
+  process_table.descendants(table, watcher)
+    .map(entry => Entry { ..entry, state: entry.overall_state() })
+    .filter(entry => entry.state is not :dead)
+}
+
+// A failure needs no handling. Either the process has gone, or the next look finds it running.
+fn send(member: Entry, signal: unix.SignalKind) {
+  _ = ProcessControl.signal_exact(member.pid, member.start_time, signal)
+}
