@@ -2,7 +2,9 @@
 import error
 import exec
 import io
+import tasks
 import ./game { Game, TimeControl }
+import ./orphans { Orphans }
 import ./referee { Bots }
 import ./report { Heading }
 import ./seats { Seats }
@@ -28,19 +30,21 @@ pub fn Evening.new(
 
 // Plays every game, unless the task is canceled first.
 pub fn Evening.play(edit self) {
+  orphans = Orphans.adopt() catch e { fail error.other("can't adopt orphaned processes: {e}") }
   for index, pairing in tournament.schedule(@entrants.size) {
-    @play_game(index + 1, pairing) catch referee.Stoppage(stoppage) {
+    if tasks.is_canceled() { return }
+    @play_game(index + 1, pairing, orphans) catch referee.Stoppage(stoppage) {
       :broken(why) = stoppage else return
       fail error.other("{why}")
     }
   }
 }
 
-fn Evening.play_game(edit self, number: Int, pairing: Pairing) {
+fn Evening.play_game(edit self, number: Int, pairing: Pairing, orphans: Orphans) {
   south = @entrants[pairing.south]
   north = @entrants[pairing.north]
   heading = Heading { number, south: south.name, north: north.name }
-  var game = Game.new(@control), seats = Seats.new(south.command, north.command)
+  var game = Game.new(@control), seats = Seats.new(south.command, north.command, orphans)
   var stoppage: referee.Stoppage? = none
   with Bots = edit seats {
     referee.play(edit game) catch e { stoppage = e }

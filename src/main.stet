@@ -3,6 +3,7 @@ import error
 import exec
 import io
 import printf
+import sockets
 import ./evening { Entrant, Evening }
 import ./game { TimeControl }
 
@@ -79,5 +80,11 @@ fn run(edit night: Evening) -> u8 {
 fn main() -> u8 {
   options = cli.read<Options>("referee") catch e { return cli.report(e) }
   var night = prepare(options) catch e { return io.report(2, "referee: {e}") }
-  run(edit night)
+
+  // A signal cancels the game in progress, which then kills its bots. If the referee is killed
+  // before that's done, each bot's watcher does it.
+  (exit_code, received) =
+    sockets.until_signal([:int, :term, :hup, :quit], 20s, () => run(edit night))
+  if received is some(signal) { Signals.exit_with_signal(signal) }
+  exit_code
 }

@@ -1,6 +1,6 @@
 // These run the real main with scripted bots. The scripts in test/ use real processes.
 import exec { Script }
-import server/scenarios { CommandResult, read_file, run_command, write_file }
+import server/scenarios { CommandResult, read_file, run_command, start_command, wait, write_file }
 
 test bot_name {
   "bots/greedy.sh"  => "greedy"
@@ -38,6 +38,26 @@ test "the tournament carries on after a forfeit, and saves its results" {
     expect run_command("slow quitter") == CommandResult { stdout: "{games}\n{standings}" }
     expect read_file("results/standings.txt") == "{standings}\n{games}"
     expect read_file("results/game-002.txt")?.contains("1. quitter died (exit code 3)") == true
+  })
+}
+
+test "an interrupted game is saved, but doesn't count" {
+  with_bots(() => {
+    process = start_command("quitter slow")
+    wait(5s)
+    process.signal(:int)
+    expect process.wait_for_exit(1s) == 130
+    expect read_file("results/standings.txt")?.starts_with("Standings after 1 of 2 games") == true
+    expect read_file("results/game-002.txt")?.contains("unfinished, so it doesn't count") == true
+  })
+}
+
+test "trouble on the referee's side stops the evening, and forfeits nobody" {
+  with_bots(() => {
+    Exec.spawn.answer_next(:failed(:too_many))
+    result = run_command("quitter slow")
+    expect result.exit_code == 1 and result.stderr.contains("can't start a process")
+    expect result.stdout.contains("Standings after 0 of 2 games")
   })
 }
 

@@ -1,17 +1,23 @@
 // Provides the referee's two bots as real processes.
+import error
 import exec
 import tasks
 import ./bot { Bot }
 import ./kalah { Side }
+import ./orphans { Orphans }
 import ./referee { Bots }
 
 // `bot` is none until its first turn.
 type Seat { command: exec.Command, bot: Bot? = none }
 
-pub type Seats { seats: [Seat; 2] }
+pub type Seats { seats: [Seat; 2], orphans: Orphans }
 
-pub fn Seats.new(take south: exec.Command, take north: exec.Command) -> Seats {
-  Seats { seats: [Seat { command: south }, Seat { command: north }] }
+pub fn Seats.new(
+  take south: exec.Command,
+  take north: exec.Command,
+  take orphans: Orphans,
+) -> Seats {
+  Seats { seats: [Seat { command: south }, Seat { command: north }], orphans }
 }
 
 pub Seats is Bots {
@@ -50,13 +56,17 @@ pub Seats is Bots {
       return if e.reason is :canceled { :canceled } else { :broken("can't freeze a bot: {e}") }
     }
 
-    if refusal is some(fault) { :refused(fault) } else { :frozen }
+    if refusal is some(fault) { return :refused(fault) }
+    @orphans.kill_all() catch e { return :broken("can't kill what a bot left behind: {e}") }
+    :frozen
   }
 }
 
-// Kills both bots.
+// Kills both bots, and all that they started.
 pub fn Seats.clear(edit self) {
   for edit seat in @seats {
     if seat.bot.take() is some(launched) { launched.kill() }
   }
+
+  @orphans.kill_all() catch e { fail error.other("can't kill what a bot left behind: {e}") }
 }

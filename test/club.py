@@ -1,5 +1,6 @@
 """Helpers for the scripts in this folder, which run the built referee on real processes."""
 import os
+import signal
 import subprocess
 import time
 import uuid
@@ -52,8 +53,14 @@ def wait_until(condition):
         time.sleep(0.005)
 
 
+def as_under_a_shell():
+    os.setpgrp()
+    for number in [signal.SIGHUP, signal.SIGINT, signal.SIGQUIT, signal.SIGTSTP]:
+        signal.signal(number, signal.SIG_DFL)
+
+
 class Evening:
-    """One run of the referee, in a process group of its own as under a shell."""
+    """One run of the referee."""
 
     def __init__(self, *arguments):
         self.folder = Path(f"results-{uuid.uuid4().hex}")
@@ -63,7 +70,7 @@ class Evening:
             stdout=subprocess.PIPE,
             stderr=subprocess.PIPE,
             text=True,
-            preexec_fn=os.setpgrp,
+            preexec_fn=as_under_a_shell,
         )
 
     def finish(self, code=0):

@@ -1,0 +1,65 @@
+#!/usr/bin/env python3
+"""However the evening ends, no bot is left running or frozen."""
+import os
+import random
+import subprocess
+import time
+from pathlib import Path
+from signal import SIGHUP, SIGINT, SIGKILL, SIGQUIT, SIGTERM
+
+from club import Evening, expect_equal, processes, wait_until, write_bot
+
+STUBBORN = """
+trap '' HUP INT TERM QUIT
+sleep 100 &
+(setsid sleep 100 &)
+"""
+write_bot("first", STUBBORN + "play")
+write_bot("second", STUBBORN + "play")
+write_bot("thinker", STUBBORN + "touch thinking; sleep 100")
+
+
+def evening_in_mid_game():
+    """One bot is frozen, the other is thinking, and both have helpers."""
+    Path("thinking").unlink(missing_ok=True)
+    evening = Evening("first", "thinker", "--clock", "100s")
+    wait_until(Path("thinking").exists)
+    assert list(processes().values()).count("T") >= 3, processes()
+    return evening
+
+
+# A terminal signals the whole foreground group.
+for signal in [SIGINT, SIGTERM, SIGHUP, SIGQUIT]:
+    evening = evening_in_mid_game()
+    os.killpg(evening.process.pid, signal)
+    expect_equal(evening.finish(-signal), ["unfinished, so it doesn't count"])
+    assert "1. first sows pit 1" in evening.replay(1)
+
+evening = evening_in_mid_game()
+os.killpg(evening.process.pid, SIGKILL)
+wait_until(lambda: not processes())
+evening.finish(-SIGKILL)
+
+# The signal may come during a launch, a freeze or a save. It never causes a forfeit.
+for attempt in range(40):
+    evening = Evening("first", "second", "thinker", "--clock", "100s")
+    wait_until(lambda: len(processes()) > 1)
+    time.sleep(random.uniform(0, 0.1))
+    signal = [SIGINT, SIGKILL][attempt % 2]
+    evening.process.send_signal(signal)
+    if signal == SIGKILL:
+        wait_until(lambda: not processes())
+    assert "forfeit" not in " ".join(evening.finish(-signal)), evening.output
+
+# A bot that kills or stops its parent can't get its helpers out of reach.
+write_bot("parricide", STUBBORN + "kill -KILL $PPID; sleep 100")
+expect_equal(
+    Evening("parricide", "first").finish(),
+    ["first wins by forfeit, as parricide died (SIGKILL)"] * 2,
+)
+write_bot("stopper", STUBBORN + "kill -STOP $PPID; play")
+expect_equal(Evening("stopper", "first").finish(), ["first wins 36-12", "stopper wins 36-12"])
+
+# The shell's tee is a child of the referee's too, but isn't a bot's.
+subprocess.run(["bash", "-c", 'exec "$PROGRAM" first second > >(tee log)'], stdout=subprocess.PIPE)
+assert "Standings after 2 of 2" in Path("log").read_text()
