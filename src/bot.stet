@@ -77,6 +77,8 @@ pub fn Bot.freeze(edit self) -> Fault? {
   none
 }
 
+pub fn Bot.was_harmed_while_frozen(self) -> Bool { @frozen is some(family) and family.was_harmed() }
+
 // Does nothing on an extra turn, since the bot is still awake.
 pub fn Bot.thaw(edit self) {
   if @frozen.take() is some(family) { family.thaw() }

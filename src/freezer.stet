@@ -12,8 +12,26 @@ pub const max_threads = 500
 // A stop takes effect only when the process is next scheduled, so allow a busy machine about 5 s.
 const max_attempts = 500
 
-// The processes that were frozen, with each parent before its children.
-pub type Family { members: List<Entry> = [] }
+// Signals that would end a bot, and that its own timers and children don't cause while it's frozen.
+const hostile_signals: List<unix.SignalKind> = [
+  :hup,
+  :int,
+  :quit,
+  :kill,
+  :term,
+  :abrt,
+  :segv,
+  :bus,
+  :ill,
+  :fpe,
+  :usr1,
+  :usr2,
+  :pipe,
+]
+
+// The processes that were frozen, with each parent before its children. `pending` has the signals
+// that each stopped one had waiting then.
+pub type Family { members: List<Entry>, pending: Map<Int, Int> }
 
 pub type Freezing = frozen(Family) | exited | refused(Fault)
 
@@ -40,11 +58,35 @@ pub fn freeze(bot: exec.Child) -> Freezing {
       send(member, :stop)
     }
 
-    if is_settled { return :frozen(Family { members }) }
+    if is_settled { return :frozen(Family.of(members)) }
     if tasks.sleep(min(attempt * 1ms, 10ms)) is not :woke { fail io.error("/proc", :canceled) }
   }
 
   :refused(:would_not_freeze)
+}
+
+fn Family.of(take members: List<Entry>) -> Family {
+  var pending = Map<Int, Int>()
+  for member in members {
+    if member.state is :stopped and member.pending_signals() is some(signals) {
+      pending[member.pid] = signals
+    }
+  }
+
+  Family { members, pending }
+}
+
+// Whether any of them was killed while it was frozen, or will be by a signal that came meanwhile.
+// A frozen bot can't have done that, so it was the opponent, say, or the kernel's need for memory.
+pub fn Family.was_harmed(self) -> Bool {
+  for member in @members {
+    before = @pending.get(member.pid) else continue
+    now = member.pending_signals() else return true
+    arrived = now & ~before
+    if hostile_signals.any(signal => ((arrived >> (signal.number - 1)) & 1) == 1) { return true }
+  }
+
+  false
 }
 
 // Children go first, so that no parent sees one of them stopped.

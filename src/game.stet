@@ -46,6 +46,8 @@ pub type Game {
   pub readonly board: Board,
   pub readonly turns: List<Turn> = [],
   pub readonly outcome: Outcome? = none,
+  // The numbers of the turns that began by replacing a bot that was killed while it was frozen.
+  pub readonly relaunches: List<Int> = [],
   south_clock: Duration,
   north_clock: Duration,
 }
@@ -65,6 +67,8 @@ pub fn Game.clock(self, side: Side) -> Duration {
 
 // Turns count from 1, and an extra turn has a number of its own.
 pub fn Game.turn_number(self) -> Int { @turns.size + 1 }
+
+pub fn Game.note_relaunch(edit self) { @relaunches.push(@turn_number()) }
 
 // How long the side to move may take.
 pub fn Game.allowance(self, was_launched: Bool) -> Duration {

@@ -87,6 +87,17 @@ pub fn Entry.overall_state(self) -> State {
   :dead
 }
 
+// Returns which of signals 1 to 32 are waiting for this process, with bit 0 for signal 1. Returns
+// none if it has died.
+pub fn Entry.pending_signals(self) -> Int? {
+  folder: Path = "/proc/{@pid}"
+  status = (try read_file(folder, "status")).utf8_lossy()
+  now = try read_entry(folder)
+  if now.start_time != @start_time or now.overall_state() is :dead { return none }
+  digits = status.cut_text("\nShdPnd:").1?.words().first()
+  digits?.last_bytes(8).parse_digits(16) else fail io.error(folder, :invalid)
+}
+
 // Returns all the processes below `ancestor`, with each parent before its children.
 pub fn descendants(table: Map<Int, Entry>, ancestor: Int) -> List<Entry> {
   var children = Map<Int, List<Entry>>()

@@ -5,9 +5,10 @@ import ./protocol { Inbox }
 
 // The two bots of a game. `:broken` reports trouble that's the referee's, and not a bot's.
 pub port Bots {
-  // Sends the request, and lets the bot run. A bot is launched on its first turn.
+  // Sends the request, and lets the bot run. A bot is launched on its first turn, and again if
+  // it was killed while it was frozen.
   wake(side: Side, request: Str) within forever
-    -> resumed | launched | not_launched(Text) | broken(Text)
+    -> resumed | launched | relaunched | not_launched(Text) | broken(Text)
 
   // Waits up to `wait` for output, and returns what came, which may be nothing. It only says that
   // the bot has died once all of its output has been returned.
@@ -31,7 +32,7 @@ pub fn play(edit game: Game) {
   var inboxes = [Inbox.new(), Inbox.new()]
   while game.outcome is none {
     side = game.board.to_move
-    reply = ask(game, edit inboxes[Int(side)])
+    reply = ask(edit game, edit inboxes[Int(side)])
     game.rule(reply)
     if game.outcome is not none or game.board.to_move == side { continue }
     match Bots.freeze(side) {
@@ -45,11 +46,16 @@ pub fn play(edit game: Game) {
 }
 
 // Asks the side to move for its move.
-fn ask(game: Game, edit inbox: Inbox) -> Reply {
+fn ask(edit game: Game, edit inbox: Inbox) -> Reply {
   side = game.board.to_move
   was_launched = match Bots.wake(side, protocol.request(game)) {
     :resumed => false
     :launched => true
+    :relaunched => {
+      inbox = Inbox.new()  // Half a line from the old process would spoil the new one's answer.
+      game.note_relaunch()
+      true
+    }
     :not_launched(why) => return Reply { answer: :fault(:not_launched(why)), waited: 0s }
     :broken(why) => fail Stoppage.broken(why)
     :canceled | :timed_out => fail Stoppage.interrupted

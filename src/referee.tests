@@ -16,6 +16,7 @@ type FakeBot {
   is_launched: Bool = false,
   is_awake: Bool = false,
   can_freeze: Bool = true,
+  is_killed_when_frozen: Bool = false,
 }
 
 type FakeBots { bots: [FakeBot; 2] }
@@ -33,7 +34,8 @@ FakeBots is Bots {
     edit bot = @bots[Int(side)]
     bot.request = request
     bot.is_awake = true
-    if replace(edit bot.is_launched, true) { :resumed } else { :launched }
+    if not replace(edit bot.is_launched, true) { return :launched }
+    if bot.is_killed_when_frozen { :relaunched } else { :resumed }
   }
 
   fn listen(edit self, side: Side, wait: Duration) -> Bots.listen {
@@ -95,6 +97,12 @@ test "a bot forfeits if it floods, dies or won't freeze" {
   expect game_of([:answer, :exit], []).outcome == :forfeited(:south, :exited(0))
   expect game_between(FakeBot { steps: [] }, FakeBot { steps: [], can_freeze: false }).outcome
     == :forfeited(:north, :would_not_freeze)
+}
+
+test "a bot that's launched again starts up for free, and its old output is forgotten" {
+  steps: List<Step> = [:say("move 1 1\nmove 3"), :think(100ms)]
+  game = game_between(FakeBot { steps, is_killed_when_frozen: true }, FakeBot { steps: [] })
+  expect game.board.is_over() and game.clock(:south) == 1s and game.relaunches.first() == 3
 }
 
 test "when both misbehave, the one whose turn comes first forfeits" {

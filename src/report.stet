@@ -56,14 +56,21 @@ pub fn replay(heading: Heading, game: Game) -> Text {
   text.add("Clocks: {control.clock} each, {control.increment} more for each move, ")
   text.add("and {control.startup} free to start up.\n\n{diagram(Board.new())}\n")
   for index, turn in game.turns {
+    text.add(relaunch_note(game, index + 1, heading.name(turn.side)))
     text.add("{index + 1}. {describe(heading, turn)}\n{diagram(turn.board)}\n")
   }
 
+  text.add(relaunch_note(game, game.turn_number(), heading.name(game.board.to_move)))
   if game.outcome is some(:forfeited(side, fault)) {
     text.add("{game.turn_number()}. {heading.name(side)} {reason(fault)}, and forfeits.\n\n")
   }
 
   "{text}Result: {verdict(heading, game)}\n"
+}
+
+fn relaunch_note(game: Game, turn: Int, name: Str) -> Text {
+  if not game.relaunches.has(turn) { return "" }
+  "{name} was killed or signaled while frozen, which isn't its fault, so it's launched again.\n"
 }
 
 fn describe(heading: Heading, turn: Turn) -> Text {

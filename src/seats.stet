@@ -10,6 +10,10 @@ import ./referee { Bots }
 // `bot` is none until its first turn.
 type Seat { command: exec.Command, bot: Bot? = none }
 
+fn Seat.vacate(edit self) {
+  if @bot.take() is some(launched) { launched.kill() }
+}
+
 pub type Seats { seats: [Seat; 2], orphans: Orphans }
 
 pub fn Seats.new(
@@ -24,11 +28,20 @@ pub Seats is Bots {
   fn wake(edit self, side: Side, request: Str) -> Bots.wake {
     edit seat = @seats[Int(side)]
     if edit seat.bot is some(frozen) {
-      frozen.send(request)
-      frozen.thaw()
-      return :resumed
+      was_harmed = frozen.was_harmed_while_frozen() catch e {
+        return if e.reason is :canceled { :canceled } else { :broken("can't look at a bot: {e}") }
+      }
+
+      if not was_harmed {
+        frozen.send(request)
+        frozen.thaw()
+        return :resumed
+      }
     }
 
+    is_relaunch = seat.bot is not none
+    seat.vacate()
+    @orphans.kill_all() catch e { return :broken("can't kill what a bot left behind: {e}") }
     launched = Bot.launch(seat.command) catch e {
       return match e {
         :bots_fault(why) => :not_launched(why)
@@ -39,7 +52,7 @@ pub Seats is Bots {
 
     launched.send(request)
     seat.bot = launched
-    :launched
+    if is_relaunch { :relaunched } else { :launched }
   }
 
   fn listen(edit self, side: Side, wait: Duration) -> Bots.listen {
@@ -64,9 +77,6 @@ pub Seats is Bots {
 
 // Kills both bots, and all that they started.
 pub fn Seats.clear(edit self) {
-  for edit seat in @seats {
-    if seat.bot.take() is some(launched) { launched.kill() }
-  }
-
+  for edit seat in @seats { seat.vacate() }
   @orphans.kill_all() catch e { fail error.other("can't kill what a bot left behind: {e}") }
 }
