@@ -71,7 +71,10 @@ pub fn Bot.freeze(edit self) -> Fault? {
   match freezer.freeze(@child) {
     :frozen(family) => @frozen = family
     :exited => {}
-    :refused(fault) => return fault
+    :refused(family, fault) => {
+      @frozen = family
+      return fault
+    }
   }
 
   none

@@ -33,19 +33,22 @@ const hostile_signals: List<unix.SignalKind> = [
 // that each stopped one had waiting then.
 pub type Family { members: List<Entry>, pending: Map<Int, Int> }
 
-pub type Freezing = frozen(Family) | exited | refused(Fault)
+// After `:refused`, some of the family may be frozen.
+pub type Freezing = frozen(Family) | exited | refused(Family, Fault)
 
 // Returns only once it has seen that nothing of the bot's can run. `bot` has to be a tree.
 pub fn freeze(bot: exec.Child) -> Freezing {
   // This stops the whole group at once. It fails only if the bot has exited.
   _ = Exec.signal(bot, :stop, true)
 
-  var signaled = Set<(Int, Int)>()
+  var signaled = Set<(Int, Int)>(), members = List<Entry>()
   for attempt in 0..max_attempts {
     if Exec.has_ended(bot) { return :exited }
     leader = Exec.pid(bot)
     members = members_of(leader)
-    if members.sum(member => member.threads) > max_threads { return :refused(:too_many_helpers) }
+    if members.sum(member => member.threads) > max_threads {
+      return :refused(Family.of(members), :too_many_helpers)
+    }
 
     // A bot that's exiting is waited for, since its helpers are only gone once it has ended.
     var is_settled = members.any(member => member.pid == leader)
@@ -62,7 +65,7 @@ pub fn freeze(bot: exec.Child) -> Freezing {
     if tasks.sleep(min(attempt * 1ms, 10ms)) is not :woke { fail io.error("/proc", :canceled) }
   }
 
-  :refused(:would_not_freeze)
+  :refused(Family.of(members), :would_not_freeze)
 }
 
 fn Family.of(take members: List<Entry>) -> Family {

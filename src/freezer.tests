@@ -36,7 +36,7 @@ test "a helper that's held in the kernel counts as frozen, once it has been sign
 }
 
 test "a helper that keeps running forfeits the game" {
-  expect freeze_with("T", "R") is :refused(:would_not_freeze)
+  expect freeze_with("T", "R") is :refused(_, :would_not_freeze)
 }
 
 test "nothing else is signaled when the bot's watcher has gone" {

@@ -6,6 +6,7 @@ import printf
 import sockets
 import ./evening { Entrant, Evening }
 import ./game { TimeControl }
+import ./seats { Organizer }
 
 // Runs a mancala round robin between bots.
 data Options {
@@ -70,9 +71,20 @@ fn prepare(options: Options) -> Evening {
   Evening.new(entrants, control, folder)
 }
 
+type Keyboard { signals: read sockets.SignalQueue }
+
+Keyboard is Organizer {
+  fn wants_pause(self) -> Organizer.wants_pause { :ok(@signals.next(wait: 0s) is not none) }
+}
+
 fn run(edit night: Evening) -> u8 {
   var exit_code: u8 = 0
-  night.play() catch e { exit_code = io.report(1, "referee: {e}") }
+  sockets.receive_signals([:tstp], signals => {
+    with Organizer = Keyboard { signals } { night.play() }
+  }) catch e {
+    exit_code = io.report(1, "referee: {e}")
+  }
+
   Console.print("\n{night.standings().trim_end()}")
   exit_code
 }

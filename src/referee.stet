@@ -11,8 +11,10 @@ pub port Bots {
     -> resumed | launched | relaunched | not_launched(Text) | broken(Text)
 
   // Waits up to `wait` for output, and returns what came, which may be nothing. It only says that
-  // the bot has died once all of its output has been returned.
-  listen(side: Side, wait: Duration) within forever -> output(List<u8>) | died(Fault) | broken(Text)
+  // the bot has died once all of its output has been returned. `:paused` means that the organizer
+  // suspended the game, with both bots frozen.
+  listen(side: Side, wait: Duration) within forever
+    -> output(List<u8>) | died(Fault) | paused | broken(Text)
 
   // Returns :frozen once neither the bot nor any of its helpers can run.
   freeze(side: Side) within forever -> frozen | refused(Fault) | broken(Text)
@@ -90,10 +92,14 @@ fn wait_for_answer(
     has_time = wait > 0s
     heard = Bots.listen(side, wait)
     now = Clock.monotonic()
-    waited = min(waited + (now - last_look).clamp(0s, wait + max_overrun), allowance)
+    if heard is not :paused {
+      waited = min(waited + (now - last_look).clamp(0s, wait + max_overrun), allowance)
+    }
+
     last_look = now
     match heard {
       :output(bytes) => inbox.add(bytes)
+      :paused => has_time = true  // That wasn't a look.
       :died(fault) => return (inbox.take_answer(turn, has_ended: true) else :fault(fault), waited)
       :broken(why) => fail Stoppage.broken(why)
       :canceled | :timed_out => fail Stoppage.interrupted

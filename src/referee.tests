@@ -7,6 +7,7 @@ type Step =
   | say(Text)
   | answer  // with the first legal move
   | exit
+  | pause
   | hold_up_referee(Duration)
 
 // A bot takes its steps while it's awake. When it has none left, it answers each request at once.
@@ -49,6 +50,10 @@ FakeBots is Bots {
       :say(text) => :output(text.into_bytes())
       :answer => :output(first_legal_move(bot.request).into_bytes())
       :exit => :died(:exited(0))
+      :pause => {
+        _ = tasks.sleep(1h)
+        :paused
+      }
       :hold_up_referee(time) => {
         _ = tasks.sleep(time)
         :output([])
@@ -90,6 +95,11 @@ test "an answer that's in the pipe when time runs out counts" {
 test "a bot isn't charged while the referee is held up" {
   game = game_of([:answer, :hold_up_referee(1m)], [])
   expect game.board.is_over() and game.clock(:south) == 975ms
+}
+
+test "a pause costs nothing, even at the last instant" {
+  expect game_of([:answer, :pause], []).clock(:south) == 1s
+  expect game_of([:think(1100ms), :pause], []).board.is_over()
 }
 
 test "a bot forfeits if it floods, dies or won't freeze" {

@@ -2,10 +2,16 @@
 import error
 import exec
 import tasks
+import unix
 import ./bot { Bot }
 import ./kalah { Side }
 import ./orphans { Orphans }
 import ./referee { Bots }
+
+pub port Organizer {
+  // Returns true once for each Ctrl-Z, and doesn't wait for one.
+  wants_pause() within forever -> Bool
+}
 
 // `bot` is none until its first turn.
 type Seat { command: exec.Command, bot: Bot? = none }
@@ -56,7 +62,16 @@ pub Seats is Bots {
   }
 
   fn listen(edit self, side: Side, wait: Duration) -> Bots.listen {
-    awake = @seats[Int(side)].bot else panic("a bot is woken before it's heard")
+    edit awake = @seats[Int(side)].bot else panic("a bot is woken before it's heard")
+    :ok(wants_pause) = Organizer.wants_pause() else return :canceled
+    if wants_pause {
+      pause(edit awake) catch e {
+        return if e.reason is :canceled { :canceled } else { :broken("can't freeze a bot: {e}") }
+      }
+
+      return :paused
+    }
+
     var output = List<u8>()
     death = awake.listen(wait, edit output)
     if death is some(fault) { return :died(fault) }
@@ -73,6 +88,14 @@ pub Seats is Bots {
     @orphans.kill_all() catch e { return :broken("can't kill what a bot left behind: {e}") }
     :frozen
   }
+}
+
+// Suspends the referee until it's continued. The terminal's Ctrl-Z doesn't reach a bot's group, so
+// the thinking bot has to be frozen here, or it would think for free.
+fn pause(edit thinker: Bot) {
+  _ = thinker.freeze()  // A refusal is only ruled on after a move.
+  _ = ProcessControl.signal(Process.pid(), :stop)
+  thinker.thaw()
 }
 
 // Kills both bots, and all that they started.
