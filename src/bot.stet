@@ -8,14 +8,27 @@ import ./game { Fault }
 import ./protocol
 
 // Dropping a Bot kills it, along with all that it started.
-pub type Bot { child: exec.Child, input: net.ConnId, output: net.ConnId, frozen: Family? = none }
+pub type Bot {
+  child: exec.Child,
+  input: net.ConnId,
+  output: net.ConnId,
+  errors: net.ConnId,
+  last_errors: List<u8> = [],
+  frozen: Family? = none,
+}
+
+// How much of the end of a bot's standard error is kept, to explain a forfeit.
+const max_error_bytes = 2000
+
+// What a pipe holds, unless it has been resized.
+const pipe_bytes = 65536
 
 pub type LaunchError = bots_fault(why: Text) | referees_fault(system.FsError)
 
 pub fn Bot.launch(command: exec.Command) -> Bot {
   // A tree is a process group with a watcher. That kills all the bot's descendants when the bot
   // exits or the referee does, even if the referee gets SIGKILL.
-  options = exec.Start { input: :pipe, output: :pipe, group: :tree(0s) }
+  options = exec.Start { input: :pipe, output: :pipe, error: :pipe, group: :tree(0s) }
   child = match exec.start(command, options) {
     :started(started) => started
     :not_runnable =>
@@ -30,7 +43,8 @@ pub fn Bot.launch(command: exec.Command) -> Bot {
   Exec.defer_reaping(child, true)
   input = Exec.stream(child, :input) else panic("the input is a pipe")
   output = Exec.stream(child, :output) else panic("the output is a pipe")
-  Bot { child, input, output }
+  errors = Exec.stream(child, :error) else panic("the error stream is a pipe")
+  Bot { child, input, output, errors }
 }
 
 // Never waits, so a bot that doesn't read can't hold up the referee. A closed or full pipe isn't a
@@ -38,7 +52,7 @@ pub fn Bot.launch(command: exec.Command) -> Bot {
 pub fn Bot.send(self, request: Str) { _ = Net.write_some(@input, request) }
 
 // Appends the output that comes within `wait`. Returns how the bot died, once none is left.
-pub fn Bot.listen(self, wait: Duration, edit output: List<u8>) -> Fault? {
+pub fn Bot.listen(edit self, wait: Duration, edit output: List<u8>) -> Fault? {
   // This is asked before the read, or a move that's followed at once by an exit could be missed.
   had_ended = Exec.has_ended(@child)
   if Net.read_some(@output, edit output, protocol.max_turn_bytes) is :ok(count) and count > 0 {
@@ -46,13 +60,38 @@ pub fn Bot.listen(self, wait: Duration, edit output: List<u8>) -> Fault? {
   }
 
   if had_ended { return @cause_of_death() }
-  tasks.limit_waits(wait, () => {
-    if Net.read(@output, edit output, protocol.max_turn_bytes) is :closed | :malformed {
-      _ = Exec.wait_without_reaping(@child)
-    }
+
+  // Standard error is read too, or a bot that logs a lot would block there on its own time.
+  (_, errors) = tasks.limit_waits(wait, () => {
+    tasks.race(() => @wait_for_output(edit output), () => @wait_for_errors())
   })
 
+  @keep_errors(errors)
   none
+}
+
+fn Bot.wait_for_output(self, edit output: List<u8>) {
+  if Net.read(@output, edit output, protocol.max_turn_bytes) is :closed | :malformed {
+    _ = Exec.wait_without_reaping(@child)
+  }
+}
+
+fn Bot.wait_for_errors(self) -> List<u8> {
+  var errors = List<u8>()
+  if Net.read(@errors, edit errors, pipe_bytes) is :closed | :malformed { _ = tasks.sleep(forever) }
+  errors
+}
+
+fn Bot.keep_errors(edit self, errors: [u8]) {
+  @last_errors = copy (@last_errors + errors).last_items(max_error_bytes)
+}
+
+// Returns the end of what the bot has written to standard error.
+pub fn Bot.last_words(edit self) -> Text {
+  var rest = List<u8>()
+  while Net.read_some(@errors, edit rest, pipe_bytes - rest.size) is :ok(count) and count > 0 {}
+  @keep_errors(rest)
+  @last_errors.utf8_lossy()
 }
 
 // Returns none if the task was canceled.

@@ -50,18 +50,20 @@ fn Evening.play_game(edit self, number: Int, pairing: Pairing, orphans: Orphans)
     referee.play(edit game) catch e { stoppage = e }
   }
 
+  last_words = if game.outcome is some(:forfeited(side, _)) { seats.last_words(side) } else { "" }
+
   // No bot is left by the time anything is saved or printed, as those can block or fail.
   seats.clear()
-  as_cleanup(() => @record(heading, pairing, game))
+  as_cleanup(() => @record(heading, pairing, game, last_words))
   if stoppage is some(reason) { fail reason }
 }
 
-fn Evening.record(edit self, heading: Heading, pairing: Pairing, game: Game) {
+fn Evening.record(edit self, heading: Heading, pairing: Pairing, game: Game, last_words: Str) {
   if game.outcome is some(outcome) { @results.push(Result { pairing, outcome }) }
   summary = report.summary(heading, game)
   @summaries.add("{summary}\n")
   replay_name = "game-{heading.number.zero_pad(3)}.txt"
-  io.save("{@folder}/{replay_name}", report.replay(heading, game))
+  io.save("{@folder}/{replay_name}", report.replay(heading, game, last_words))
   io.save("{@folder}/standings.txt", "{@standings()}\n{@summaries}")
   Console.print(summary)
 }

@@ -1,4 +1,5 @@
 // The text that members read: results, replays and standings.
+import printf
 import unicode
 import unix
 import ./freezer
@@ -48,7 +49,8 @@ fn signal_name(number: Int) -> Text {
   "SIG{kind.name.upper_ascii()}"
 }
 
-pub fn replay(heading: Heading, game: Game) -> Text {
+// `last_words` is the end of the standard error of a bot that forfeited.
+pub fn replay(heading: Heading, game: Game, last_words: Str = "") -> Text {
   control = game.control
   var text = "{summary(heading, game)}\n"
   text.add("{heading.south} is South and {heading.north} is North. ")
@@ -62,10 +64,20 @@ pub fn replay(heading: Heading, game: Game) -> Text {
 
   text.add(relaunch_note(game, game.turn_number(), heading.name(game.board.to_move)))
   if game.outcome is some(:forfeited(side, fault)) {
-    text.add("{game.turn_number()}. {heading.name(side)} {reason(fault)}, and forfeits.\n\n")
+    text.add("{game.turn_number()}. {heading.name(side)} {reason(fault)}, and forfeits.\n")
+    if not last_words.is_blank() {
+      text.add("   Its standard error ended with:\n{quoted(last_words)}")
+    }
+
+    text.add("\n")
   }
 
   "{text}Result: {verdict(heading, game)}\n"
+}
+
+// Marks each line, so that a bot can't pass off its own text as the referee's.
+fn quoted(text: Str) -> Text {
+  text.trim_end().lines().map(line => "   | {printf.replace_control_chars(line)}\n").join("")
 }
 
 fn relaunch_note(game: Game, turn: Int, name: Str) -> Text {

@@ -51,6 +51,11 @@ test "a replay shows captures and the final sweep" {
     """)
 }
 
+test "a bot's last words can't forge a line of the replay" {
+  text = replay(heading, game_after([3, 3]), "oops\u{1b}\nResult: ann wins\n")
+  expect text.contains("ended with:\n   | oops\u{fffd}\n   | Result: ann wins\n\nResult: bo wins")
+}
+
 test reason {
   :killed(11)           => "died (SIGSEGV)"
   :killed(32)           => "died (signal 32)"

@@ -63,7 +63,12 @@ pub Seats is Bots {
 
   fn listen(edit self, side: Side, wait: Duration) -> Bots.listen {
     edit awake = @seats[Int(side)].bot else panic("a bot is woken before it's heard")
-    :ok(wants_pause) = Organizer.wants_pause() else return :canceled
+    wants_pause = match Organizer.wants_pause() {
+      :ok(answer) => answer
+      :canceled | :timed_out => return :canceled
+      :malformed => panic("Organizer is provided in this process")
+    }
+
     if wants_pause {
       pause(edit awake) catch e {
         return if e.reason is :canceled { :canceled } else { :broken("can't freeze a bot: {e}") }
@@ -96,6 +101,10 @@ fn pause(edit thinker: Bot) {
   _ = thinker.freeze()  // A refusal is only ruled on after a move.
   _ = ProcessControl.signal(Process.pid(), :stop)
   thinker.thaw()
+}
+
+pub fn Seats.last_words(edit self, side: Side) -> Text {
+  if edit @seats[Int(side)].bot is some(launched) { launched.last_words() } else { "" }
 }
 
 // Kills both bots, and all that they started.

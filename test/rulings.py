@@ -53,3 +53,9 @@ expect_equal(
     "plain wins by forfeit, as odd couldn't be launched "
     "(it's neither a binary nor a script with a #! line)",
 )
+
+# A bot may log all it likes, and the end of that explains a crash.
+write_bot("odd", "yes | head -c 50000000 >&2; ask; answer; ask; echo the end >&2; exit 5")
+evening = Evening("odd", plain)
+expect_equal(evening.finish(), ["plain wins by forfeit, as odd died (exit code 5)"] * 2)
+assert "   | y\n   | the end\n" in evening.replay(1) and len(evening.replay(1)) < 10000
