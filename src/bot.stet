@@ -3,6 +3,7 @@ import exec
 import net
 import system
 import tasks
+import unix
 import ./freezer { Family }
 import ./game { Fault }
 import ./protocol
@@ -35,7 +36,16 @@ pub fn Bot.launch(command: exec.Command) -> Bot {
       fail LaunchError.bots_fault("it's neither a binary nor a script with a #! line")
     :failed(:missing) => fail LaunchError.bots_fault("it or its interpreter is missing")
     :failed(:denied) => fail LaunchError.bots_fault("it isn't executable")
-    :failed(cause) => fail LaunchError.referees_fault(cause)
+    :failed(cause) => {
+      // Anything else, such as a lack of pids or memory, is the machine's trouble.
+      errno = FileInfo.take_cause(cause) else fail LaunchError.referees_fault(cause)
+      if errno.name()
+          is not some("ENOTDIR" | "EISDIR" | "ELOOP" | "ELIBBAD" | "ENAMETOOLONG" | "ETXTBSY") {
+        fail LaunchError.referees_fault(cause)
+      }
+
+      fail LaunchError.bots_fault("{errno}")
+    }
   }
 
   // The bot's pid then names its group until the Bot is dropped. It also keeps the runtime from

@@ -2,6 +2,7 @@
 import error
 import exec
 import io
+import system
 import tasks
 import ./game { Game, TimeControl }
 import ./orphans { Orphans }
@@ -35,7 +36,7 @@ pub fn Evening.play(edit self) {
     if tasks.is_canceled() { return }
     @play_game(index + 1, pairing, orphans) catch referee.Stoppage(stoppage) {
       :broken(why) = stoppage else return
-      fail error.other("{why}")
+      fail error.other(system.unquoted_line(why))
     }
   }
 }

@@ -1,5 +1,6 @@
 // Reads the machine's processes from /proc.
 import io
+import unix
 
 // `:held` is an uninterruptible wait in the kernel, as a parent's is during vfork. Such a process
 // can't stop yet, but once it has been sent SIGSTOP it won't run any more of its own code.
@@ -28,12 +29,15 @@ fn parse_stat(stat: [u8]) -> Entry? {
   }
 }
 
-// Returns none if the process has gone, or is another user's and hidden.
+// Whether a failure only means that the process has gone, or is another user's and hidden. ESRCH is
+// for one that goes during the call.
+fn is_out_of_sight(failure: io.Error) -> Bool {
+  failure.reason is :missing | :denied or FileInfo.take_cause(failure.reason)?.name() == "ESRCH"
+}
+
 fn read_file(folder: Path, name: Str) -> List<u8>? {
   io.read("{folder}/{name}") catch e {
-    // A process that goes during the read gives an error of its own, and not always `:missing`.
-    if e.reason is :missing | :denied or not io.exists(folder) { return none }
-    fail e
+    if is_out_of_sight(e) { none } else { fail e }
   }
 }
 
@@ -75,7 +79,7 @@ pub fn Entry.overall_state(self) -> State {
   if @threads <= 1 { return @state }
   folder: Path = "/proc/{@pid}/task"
   names = io.list_names(folder) catch e {
-    if io.exists(folder) { fail e }
+    if not is_out_of_sight(e) { fail e }
     return :dead
   }
 

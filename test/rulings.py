@@ -54,6 +54,12 @@ expect_equal(
     "(it's neither a binary nor a script with a #! line)",
 )
 
+# A broken #! line costs that bot its games, and doesn't stop the evening.
+for interpreter in ["missing", "plain/x", ".", "odd"]:
+    Path("odd").write_text(f"#!{interpreter}\n")
+    rulings = [verdict.partition(" (")[0] for verdict in Evening("odd", plain).finish()]
+    expect_equal(rulings, ["plain wins by forfeit, as odd couldn't be launched"] * 2)
+
 # A bot may log all it likes, and the end of that explains a crash.
 write_bot("odd", "yes | head -c 50000000 >&2; ask; answer; ask; echo the end >&2; exit 5")
 evening = Evening("odd", plain)
