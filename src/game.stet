@@ -96,12 +96,16 @@ pub fn Game.rule(edit self, reply: Reply) {
     @turns.last() is some(turn) and reply.answer == :move(turn.pit) and turn.board == @board
   }
 
+  claim if is_good and reply.answer is :move(pit) { @board == board_after(old @board, pit) }
   claim if not is_good { @board == old @board }
 
   // The side that's waiting can't lose time or forfeit, and the mover pays only for its own wait.
   claim @clock(mover.opponent()) == (old self).clock(mover.opponent())
   claim if @outcome is some(:forfeited(side, _)) { side == mover }
   claim @clock(mover) >= (old self).clock(mover) - reply.waited
+  claim if is_good {
+    @clock(mover) == (old self).clock(mover) - max(reply.waited - free, 0s) + @control.increment
+  }
 
   side = @board.to_move
   charged = max(reply.waited - @free_time(reply.was_launched), 0s)
@@ -111,6 +115,12 @@ pub fn Game.rule(edit self, reply: Reply) {
     :move(pit) if @board.seeds(side, pit) == 0 => @forfeit(side, :empty_pit(pit))
     :move(pit) => @play(pit, charged)
   }
+}
+
+// Only claims use this.
+fn board_after(take board: Board, pit: Pit) -> Board {
+  _ = board.play(pit)
+  board
 }
 
 // A game that has ended can't be forfeited, whatever a bot does afterward.
