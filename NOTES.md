@@ -18,3 +18,23 @@
    carries on, and the replay says why.
 6. I play every other bot once from each side, and the standings add up those games.
 7. When the evening ends, however it ends, no bot is left running or frozen.
+
+## Other rules that a user would notice
+- A bot that moves and then exits or floods forfeits on its next turn. If the game ends first, or
+  its opponent forfeits first, that result stands.
+- A last line with no newline counts as an answer once the bot has exited.
+- An answer that's in the pipe when the clock runs out counts.
+- A bot that closes its output, stops itself or only writes to standard error runs out of time.
+- When a bot's first process exits, its helpers are killed, so they can't answer for it.
+- If the referee itself is held up, as by SIGSTOP, the thinking bot is charged at most 25 ms for it.
+- A bot is also launched again if a helper was killed while frozen, or if either was sent a signal
+  such as SIGTERM. It gets its startup time again.
+- Thawing continues all of a bot's helpers, even one that the bot had stopped itself.
+- A bot has about 5 s to come to a stop, which isn't charged to anyone.
+- Bots inherit the referee's working folder and environment.
+- The referee exits with 2 before any game if a bot's file is missing or isn't executable, two bots
+  have the same name, or the results folder isn't empty.
+- Trouble that's the referee's own, such as a full disk, no free pids or a process that won't die,
+  stops the evening with exit code 1. Nobody forfeits for it.
+- SIGTERM, SIGHUP and SIGQUIT end the evening as Ctrl-C does. The referee prints the standings so
+  far, and then ends by that signal. An evening can't be resumed.
