@@ -4,8 +4,8 @@
 - **What is a "winning move"?** A bot with 25 of the 48 seeds can't be caught, and could argue that
   it had won before it exited. So the house rules end the game there, with the usual sweep.
 - **Must the referee withstand a deliberate attack?** Bots run as the organizer's user, so one can
-  signal the referee or edit its files. We take "misbehavior" to mean bugs and cheap tricks, and
-  don't sandbox.
+  signal the referee, edit its files, write to the opponent's pipe through /proc or set a timer that
+  thaws it. We take "misbehavior" to mean bugs and cheap tricks, and don't sandbox.
 
 ## Rules that must always hold
 1. Sowing, captures, extra turns and the final sweep are scored by the house rules, and no seed is

@@ -23,7 +23,8 @@ and results/standings.txt.
 Ctrl-C ends the evening: the bots are killed, and the game in progress is saved but doesn't count.
 Ctrl-Z pauses it, with both bots frozen and the clock stopped. Even `kill -9` leaves no bot behind.
 
-**This isn't a sandbox.** Bots run with your rights, so only run those whose authors you trust.
+**This isn't a sandbox.** Bots run with your rights, and one that's written to attack the referee
+can. Only run those whose authors you trust.
 
 ## House rules
 

@@ -7,7 +7,7 @@ import unix
 pub type State = running | held | stopped | dead
 
 // `pid` and `start_time` together name one process, even after its pid has been reused.
-pub data Entry { pid: Int, start_time: Int, parent: Int, state: State, threads: Int }
+pub data Entry { pid: Int, start_time: Int, parent: Int, state: State, threads: u32 }
 
 table state_of(letter: Str) -> State {
   "D"        => :held
@@ -20,13 +20,16 @@ fn parse_stat(stat: [u8]) -> Entry? {
   // The second field is a name in parentheses. A process can put anything there, even ") T 1".
   text = stat.utf8_lossy()
   fields = (try text.cut_last(')').1).words().list()
-  Entry {
+  entry = Entry {
     pid: try text.cut(' ').0.to_int(),
     state: state_of(try fields.get(0)),
     parent: try fields.get(1)?.to_int(),
-    threads: try fields.get(17)?.to_int(),
+    threads: try u32.of(try fields.get(17)?.to_int()),
     start_time: try fields.get(19)?.to_int(),
   }
+
+  // Init must never be taken for a bot's helper, and signaled.
+  if entry.pid > 1 or (entry.pid == 1 and entry.parent == 0) { entry } else { none }
 }
 
 // Whether a failure only means that the process has gone, or is another user's and hidden. ESRCH is

@@ -11,6 +11,8 @@ test "a process can't disguise itself by its name" {
   expect parse_stat("30 (x) R 20") is none
 }
 
+expect parse_stat(stat_line(1, "init", "T", 20)) is none
+
 fn machine() -> FakeDisk {
   var disk = FakeDisk.new()
   for (pid, parent) in [(1, 0), (20, 1), (21, 1), (30, 20), (4, 30), (31, 20), (40, 21)] {

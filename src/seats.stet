@@ -99,7 +99,8 @@ pub Seats is Bots {
 // the thinking bot has to be frozen here, or it would think for free.
 fn pause(edit thinker: Bot) {
   _ = thinker.freeze()  // A refusal is only ruled on after a move.
-  _ = ProcessControl.signal(Process.pid(), :stop)
+  own_pid = Process.pid()
+  if own_pid > 1 { _ = ProcessControl.signal(own_pid, :stop) }  // A container's init can't stop.
   thinker.thaw()
 }
 
