@@ -31,6 +31,8 @@
   such as SIGTERM. It gets its startup time again.
 - Thawing continues all of a bot's helpers, even one that the bot had stopped itself.
 - A bot has about 5 s to come to a stop, which isn't charged to anyone.
+- A bot that kills its parent process forfeits. So does one that stops it during the launch, after
+  a wait of 30 s.
 - Bots inherit the referee's working folder and environment.
 - The referee exits with 2 before any game if a bot's file is missing or isn't executable, two bots
   have the same name, or the results folder isn't empty.

@@ -30,22 +30,12 @@ pub fn Bot.launch(command: exec.Command) -> Bot {
   // A tree is a process group with a watcher. That kills all the bot's descendants when the bot
   // exits or the referee does, even if the referee gets SIGKILL.
   options = exec.Start { input: :pipe, output: :pipe, error: :pipe, group: :tree(0s) }
+  FileInfo.forget_causes()
   child = match exec.start(command, options) {
     :started(started) => started
     :not_runnable =>
       fail LaunchError.bots_fault("it's neither a binary nor a script with a #! line")
-    :failed(:missing) => fail LaunchError.bots_fault("it or its interpreter is missing")
-    :failed(:denied) => fail LaunchError.bots_fault("it isn't executable")
-    :failed(cause) => {
-      // Anything else, such as a lack of pids or memory, is the machine's trouble.
-      errno = FileInfo.take_cause(cause) else fail LaunchError.referees_fault(cause)
-      if errno.name()
-          is not some("ENOTDIR" | "EISDIR" | "ELOOP" | "ELIBBAD" | "ENAMETOOLONG" | "ETXTBSY") {
-        fail LaunchError.referees_fault(cause)
-      }
-
-      fail LaunchError.bots_fault("{errno}")
-    }
+    :failed(cause) => fail blame(cause)
   }
 
   // The bot's pid then names its group until the Bot is dropped. It also keeps the runtime from
@@ -55,6 +45,24 @@ pub fn Bot.launch(command: exec.Command) -> Bot {
   output = Exec.stream(child, :output) else panic("the output is a pipe")
   errors = Exec.stream(child, :error) else panic("the error stream is a pipe")
   Bot { child, input, output, errors }
+}
+
+fn blame(cause: system.FsError) -> LaunchError {
+  if tasks.is_canceled() { return :referees_fault(:canceled) }
+  match (cause, FileInfo.take_cause(cause)?.name()) {
+    (:missing, _) => :bots_fault("it or its interpreter is missing")
+    (:denied, _) => :bots_fault("it isn't executable")
+    (_, some("ENOTDIR" | "EISDIR" | "ELOOP" | "ELIBBAD" | "ENAMETOOLONG")) =>
+      :bots_fault("its interpreter can't be run")
+    (_, some("ETXTBSY")) => :bots_fault("its file is being written")
+
+    // The system refused nothing, but the watcher never reported back. A bot can run before that
+    // report, and kill or stop the watcher.
+    (:other | :busy, none) => :bots_fault("its parent process was killed or stopped")
+
+    // This is the machine's trouble, such as a lack of pids or memory.
+    else => :referees_fault(cause)
+  }
 }
 
 // Never waits, so a bot that doesn't read can't hold up the referee. A closed or full pipe isn't a

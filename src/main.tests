@@ -61,6 +61,15 @@ test "trouble on the referee's side stops the evening, and forfeits nobody" {
   })
 }
 
+test "a bot that disrupts its own launch forfeits, and the evening goes on" {
+  with_bots(() => {
+    Exec.spawn.answer_next(each(:failed(:other), :timed_out))
+    result = run_command("quitter slow")
+    expect result.exit_code == 0 and result.stdout.contains("as quitter couldn't be launched")
+    expect result.stdout.contains("Standings after 2 of 2 games")
+  })
+}
+
 fn refusal(arguments: Str) -> Text {
   result = run_command(arguments)
   expect result.exit_code == 2 and Exec.calls.is_empty()

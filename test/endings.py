@@ -46,19 +46,28 @@ for attempt in range(40):
     wait_until(lambda: len(processes()) > 1)
     time.sleep(random.uniform(0, 0.1))
     signal = [SIGINT, SIGKILL][attempt % 2]
-    evening.process.send_signal(signal)
+    os.killpg(evening.process.pid, signal)
     if signal == SIGKILL:
         wait_until(lambda: not processes())
     assert "forfeit" not in " ".join(evening.finish(-signal)), evening.output
 
 # A bot that kills or stops its parent can't get its helpers out of reach.
-write_bot("parricide", STUBBORN + "kill -KILL $PPID; sleep 100")
+write_bot("parricide", STUBBORN + "ask; kill -KILL $PPID; sleep 100")
 expect_equal(
     Evening("parricide", "first").finish(),
     ["first wins by forfeit, as parricide died (SIGKILL)"] * 2,
 )
-write_bot("stopper", STUBBORN + "kill -STOP $PPID; play")
+write_bot("stopper", STUBBORN + "ask; kill -STOP $PPID; answer; play")
 expect_equal(Evening("stopper", "first").finish(), ["first wins 36-12", "stopper wins 36-12"])
+
+# Without waiting for a request, the kill races with the launch. The bot forfeits either way.
+write_bot("hasty", "kill -KILL $PPID; sleep 100")
+for _ in range(20):
+    for verdict in Evening("hasty", "first").finish():
+        assert verdict.removeprefix("first wins by forfeit, as hasty ") in [
+            "died (SIGKILL)",
+            "couldn't be launched (its parent process was killed or stopped)",
+        ], verdict
 
 # The shell's tee is a child of the referee's too, but isn't a bot's.
 subprocess.run(["bash", "-c", 'exec "$PROGRAM" first second > >(tee log)'], stdout=subprocess.PIPE)
