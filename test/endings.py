@@ -1,5 +1,6 @@
 #!/usr/bin/env python3
 """However the evening ends, no bot is left running or frozen."""
+import ctypes
 import os
 import random
 import subprocess
@@ -17,6 +18,26 @@ sleep 100 &
 write_bot("first", STUBBORN + "play")
 write_bot("second", STUBBORN + "play")
 write_bot("thinker", STUBBORN + "touch thinking; sleep 100")
+
+
+# Whatever outlives a referee becomes this script's child.
+PR_SET_CHILD_SUBREAPER = 36
+assert ctypes.CDLL(None).prctl(PR_SET_CHILD_SUBREAPER, 1, 0, 0, 0) == 0
+
+
+def has_no_children():
+    try:
+        os.waitpid(-1, os.WNOHANG)
+    except ChildProcessError:
+        return True
+    return False
+
+
+def wait_for_watchers(evening):
+    """After SIGKILL, it's the bots' watchers that clean up. `processes` can't tell when they're
+    done, as it misses a process that's in the middle of exec."""
+    evening.process.wait()
+    wait_until(has_no_children)
 
 
 def evening_in_mid_game():
@@ -37,7 +58,7 @@ for signal in [SIGINT, SIGTERM, SIGHUP, SIGQUIT]:
 
 evening = evening_in_mid_game()
 os.killpg(evening.process.pid, SIGKILL)
-wait_until(lambda: not processes())
+wait_for_watchers(evening)
 evening.finish(-SIGKILL)
 
 # The signal may come during a launch, a freeze or a save. It never causes a forfeit.
@@ -48,7 +69,7 @@ for attempt in range(40):
     signal = [SIGINT, SIGKILL][attempt % 2]
     os.killpg(evening.process.pid, signal)
     if signal == SIGKILL:
-        wait_until(lambda: not processes())
+        wait_for_watchers(evening)
     assert "forfeit" not in " ".join(evening.finish(-signal)), evening.output
 
 # A bot that kills or stops its parent can't get its helpers out of reach.
