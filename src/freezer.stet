@@ -5,6 +5,7 @@ import tasks
 import unix
 import ./game { Fault }
 import ./process_table { Entry }
+import ./signals { SignalState }
 
 // Frozen processes still use up the machine's pids, and the opponent needs some too.
 pub const max_threads = 500
@@ -12,26 +13,9 @@ pub const max_threads = 500
 // A stop takes effect only when the process is next scheduled, so allow a busy machine about 5 s.
 const max_attempts = 500
 
-// Signals that would end a bot, and that its own timers and children don't cause while it's frozen.
-const hostile_signals: List<unix.SignalKind> = [
-  :hup,
-  :int,
-  :quit,
-  :kill,
-  :term,
-  :abrt,
-  :segv,
-  :bus,
-  :ill,
-  :fpe,
-  :usr1,
-  :usr2,
-  :pipe,
-]
-
-// The processes that were frozen, with each parent before its children. `pending` has the signals
-// that each stopped one had waiting then.
-pub type Family { members: List<Entry>, pending: Map<Int, Int> }
+// The processes that were frozen, with each parent before its children. `when_frozen` has the
+// signals that each stopped one had then, by its pid.
+pub type Family { members: List<Entry>, when_frozen: Map<Int, SignalState> }
 
 // After `:refused`, some of the family may be frozen.
 pub type Freezing = frozen(Family) | exited | refused(Family, Fault)
@@ -69,24 +53,23 @@ pub fn freeze(bot: exec.Child) -> Freezing {
 }
 
 fn Family.of(take members: List<Entry>) -> Family {
-  var pending = Map<Int, Int>()
+  var when_frozen = Map<Int, SignalState>()
   for member in members {
-    if member.state is :stopped and member.pending_signals() is some(signals) {
-      pending[member.pid] = signals
+    if member.state is :stopped and member.signal_state() is some(state) {
+      when_frozen[member.pid] = state
     }
   }
 
-  Family { members, pending }
+  Family { members, when_frozen }
 }
 
 // Whether any of them was killed while it was frozen, or will be by a signal that came meanwhile.
 // A frozen bot can't have done that, so it was the opponent, say, or the kernel's need for memory.
 pub fn Family.was_harmed(self) -> Bool {
   for member in @members {
-    before = @pending.get(member.pid) else continue
-    now = member.pending_signals() else return true
-    arrived = now & ~before
-    if hostile_signals.any(signal => ((arrived >> (signal.number - 1)) & 1) == 1) { return true }
+    frozen = @when_frozen.get(member.pid) else continue
+    now = member.signal_state() else return true
+    if signals.is_harmed(frozen, now) { return true }
   }
 
   false

@@ -1,6 +1,7 @@
 // Reads the machine's processes from /proc.
 import io
 import unix
+import ./signals { SignalState }
 
 // `:held` is an uninterruptible wait in the kernel, as a parent's is during vfork. Such a process
 // can't stop yet, but once it has been sent SIGSTOP it won't run any more of its own code.
@@ -77,16 +78,22 @@ fn refresh(edit table: Map<Int, Entry>, pid: Int) {
   if read_entry("/proc/{pid}") is some(entry) { table[pid] = entry } else { table.swap_remove(pid) }
 }
 
+// Returns the folders that describe the process's threads. There are none if it has gone.
+fn Entry.thread_folders(self) -> List<Path> {
+  folder: Path = "/proc/{@pid}"
+  if @threads <= 1 { return [folder] }
+  names = io.list_names("{folder}/task") catch e {
+    if not is_out_of_sight(e) { fail e }
+    return []
+  }
+
+  names.map(name => "{folder}/task/{name}")
+}
+
 // Returns the state of a whole process. Its first thread may stop or exit before the others do.
 pub fn Entry.overall_state(self) -> State {
   if @threads <= 1 { return @state }
-  folder: Path = "/proc/{@pid}/task"
-  names = io.list_names(folder) catch e {
-    if not is_out_of_sight(e) { fail e }
-    return :dead
-  }
-
-  states = names.filter_map(name => read_entry("{folder}/{name}")?.state)
+  states = @thread_folders().filter_map(folder => read_entry(folder)?.state)
   for state in State.all {
     if states.has(state) { return state }
   }
@@ -94,15 +101,31 @@ pub fn Entry.overall_state(self) -> State {
   :dead
 }
 
-// Returns which of signals 1 to 32 are waiting for this process, with bit 0 for signal 1. Returns
-// none if it has died.
-pub fn Entry.pending_signals(self) -> Int? {
-  folder: Path = "/proc/{@pid}"
-  status = (try read_file(folder, "status")).utf8_lossy()
-  now = try read_entry(folder)
+// Returns none if the process has died.
+pub fn Entry.signal_state(self) -> SignalState? {
+  var pending: u64 = 0, handled: u64 = 0
+
+  // A signal that's sent to one thread only shows there, but can end them all.
+  for folder in @thread_folders() {
+    status = (read_file(folder, "status") else continue).utf8_lossy()
+    pending |= read_masks(status, ["ShdPnd", "SigPnd"]) else fail io.error(folder, :invalid)
+    handled |= read_masks(status, ["SigCgt"]) else fail io.error(folder, :invalid)
+  }
+
+  now = try read_entry("/proc/{@pid}")
   if now.start_time != @start_time or now.overall_state() is :dead { return none }
-  digits = status.cut_text("\nShdPnd:").1?.words().first()
-  digits?.last_bytes(8).parse_digits(16) else fail io.error(folder, :invalid)
+  SignalState { pending: signals.from_mask(pending), handled: signals.from_mask(handled) }
+}
+
+// Returns the union of the masks that have these labels.
+fn read_masks(status: Str, labels: [Str]) -> u64? {
+  var union: u64 = 0
+  for label in labels {
+    digits = try status.cut_text("\n{label}:").1?.words().first()
+    union |= try digits.bytes.parse_digits_u64(16)
+  }
+
+  union
 }
 
 // Returns all the processes below `ancestor`, with each parent before its children.

@@ -45,3 +45,20 @@ test "a process is running as long as any of its threads is" {
   expect state_with_threads("Z", "T") == :stopped
   expect state_with_threads("Z", "Z") == :dead
 }
+
+fn status_with(own: Str, shared: Str, blocked: Str, caught: Str) -> List<u8> {
+  masks = "SigPnd:\t{own}\nShdPnd:\t{shared}\nSigBlk:\t{blocked}\nSigIgn:\t2\nSigCgt:\t{caught}\n"
+  "Name:\tShdPnd: 4\n{masks}".into_bytes()
+}
+
+test "all 64 signals are read, from every thread" {
+  _ = state_with_threads("T", "T")
+  Fs.files["/proc/60/stat"] = Fs.files["/proc/60/task/60/stat"]
+  Fs.files["/proc/60/task/60/status"] = status_with("0", "8000000000000001", "0", "2000")
+  Fs.files["/proc/60/task/61/status"] = status_with("4000", "8000000000000001", "80000000", "2000")
+  entry = read_entry("/proc/60") else panic("it's there")
+  expect entry.signal_state() == SignalState { pending: [1, 15, 64], handled: [14] }
+
+  // This is an earlier process that had the same pid.
+  expect Entry { ..entry, start_time: 5 }.signal_state() is none
+}

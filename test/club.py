@@ -2,6 +2,7 @@
 import os
 import signal
 import subprocess
+import sys
 import time
 import uuid
 from pathlib import Path
@@ -23,9 +24,26 @@ answer() {
 play() { while ask; do answer; done; }
 """
 
+# The same in Python, for a bot that needs threads or timers.
+PYTHON_PRELUDE = f"""#!{sys.executable} -S
+import os, signal, sys, time
+def ask():
+    _, turn, _, *board = input().split()
+    return int(turn), 1 + [seeds != "0" for seeds in board].index(True)
+def answer(turn, pit): print("move", turn, pit, flush=True)
+def play():
+    while True: answer(*ask())
+"""
+
 
 def write_bot(name, code):
     Path(name).write_text(PRELUDE + code + "\n")
+    os.chmod(name, 0o755)
+    return name
+
+
+def write_python_bot(name, code):
+    Path(name).write_text(PYTHON_PRELUDE + code + "\n")
     os.chmod(name, 0o755)
     return name
 

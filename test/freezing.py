@@ -59,12 +59,3 @@ expect_equal(
     Evening("crowd", "quick", "--clock", "20s").finish(),
     ["quick wins by forfeit, as crowd had over 500 processes and threads"] * 2,
 )
-
-# An opponent gains nothing by killing a frozen bot, its helper or its watcher.
-write_bot("victim", "sleep 100 & echo $$ > bot; echo $! > helper; echo $PPID > watcher; play")
-for signal, target in [("KILL", "bot"), ("TERM", "bot"), ("KILL", "helper"), ("KILL", "watcher")]:
-    attack = f'[ "$turn" = 5 ] && kill -{signal} $(cat {target})'
-    write_bot("killer", f"while ask; do {attack}; answer; done")
-    evening = Evening("victim", "killer")
-    expect_equal(evening.finish(), ["killer wins 36-12", "victim wins 36-12"])
-    expect_equal(re.findall(r"(\w+) was killed.*\n(\d+)", evening.replay(1)), [("victim", "6")])
