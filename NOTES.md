@@ -6,6 +6,10 @@
 - **Must the referee withstand a deliberate attack?** Bots run as the organizer's user, so one can
   signal the referee, edit its files, write to the opponent's pipe through /proc or set a timer that
   thaws it. We take "misbehavior" to mean bugs and cheap tricks, and don't sandbox.
+- **Whose signal was it?** A bot that catches SIGALRM may get one while frozen from its own timer or
+  from its opponent, and /proc doesn't say which. If it dies afterward, rule 3 wins over rule 5, and
+  it's launched again. So a bot whose timer goes off while it's frozen can be excused a real crash.
+  If it lives, it answers for whatever its handler makes it do.
 
 ## Rules that must always hold
 1. Sowing, captures, extra turns and the final sweep are scored by the house rules, and no seed is
@@ -30,7 +34,9 @@
 - A bot is also launched again if a helper was killed while frozen, or if either got any signal that
   would end it, even from its own timer. It gets its startup time again.
 - Catching a signal such as SIGTERM doesn't prevent that. But a bot is woken as usual if it catches
-  one that its own timers and files can raise: SIGALRM, SIGVTALRM, SIGPROF, SIGIO or a real-time one.
+  or blocks one that its own timers and files can raise: SIGALRM, SIGVTALRM, SIGPROF, SIGIO, SIGURG,
+  SIGWINCH or a real-time signal. If that process dies later in the game, the bot is launched again,
+  and a turn that it would have forfeited starts over at no charge.
 - Thawing continues all of a bot's helpers, even one that the bot had stopped itself.
 - A bot has about 5 s to come to a stop, which isn't charged to anyone.
 - A bot that kills its parent process forfeits. So does one that stops it during the launch, after

@@ -6,6 +6,7 @@ import tasks
 import unix
 import ./freezer { Family }
 import ./game { Fault }
+import ./process_table { Entry }
 import ./protocol
 
 // Dropping a Bot kills it, along with all that it started.
@@ -16,6 +17,9 @@ pub type Bot {
   errors: net.ConnId,
   last_errors: List<u8> = [],
   frozen: Family? = none,
+  // Its processes that have been thawed with a signal to handle, by pid. They stay here, since one
+  // may not get around to that until a later turn.
+  at_risk: Map<Int, Entry> = Map(),
 }
 
 // How much of the end of a bot's standard error is kept, to explain a forfeit.
@@ -137,7 +141,14 @@ pub fn Bot.freeze(edit self) -> Fault? {
   none
 }
 
-pub fn Bot.was_harmed_while_frozen(self) -> Bool { @frozen is some(family) and family.was_harmed() }
+// Whether it has lost a process, or is about to, by what was done to it while it was frozen.
+pub fn Bot.was_harmed(edit self) -> Bool {
+  if @at_risk.any((_, member) => member.has_died()) { return true }
+  family = @frozen else return false
+  :can_wake(at_risk) = family.inspect() else return true
+  for member in at_risk { @at_risk[member.pid] = member }
+  false
+}
 
 // Does nothing on an extra turn, since the bot is still awake.
 pub fn Bot.thaw(edit self) {

@@ -63,16 +63,24 @@ fn Family.of(take members: List<Entry>) -> Family {
   Family { members, when_frozen }
 }
 
-// Whether any of them was killed while it was frozen, or will be by a signal that came meanwhile.
+// `:can_wake` lists those that have a signal waiting which they may or may not survive.
+pub type Inspection = harmed | can_wake(at_risk: List<Entry>)
+
+// Looks for any that was killed while it was frozen, or will be by a signal that came meanwhile.
 // A frozen bot can't have done that, so it was the opponent, say, or the kernel's need for memory.
-pub fn Family.was_harmed(self) -> Bool {
+pub fn Family.inspect(self) -> Inspection {
+  var at_risk = List<Entry>()
   for member in @members {
     frozen = @when_frozen.get(member.pid) else continue
-    now = member.signal_state() else return true
-    if signals.is_harmed(frozen, now) { return true }
+    now = member.signal_state() else return :harmed
+    match signals.condition(frozen, now) {
+      :untouched => {}
+      :at_risk => at_risk.push(member)
+      :harmed => return :harmed
+    }
   }
 
-  false
+  :can_wake(at_risk)
 }
 
 // Children go first, so that no parent sees one of them stopped.

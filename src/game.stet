@@ -79,6 +79,18 @@ fn Game.free_time(self, was_launched: Bool) -> Duration {
   if was_launched { @control.startup } else { 0s }
 }
 
+fn Game.charge_for(self, reply: Reply) -> Duration {
+  max(reply.waited - @free_time(reply.was_launched), 0s)
+}
+
+// Returns the move to play, or the reason why the side to move would forfeit.
+pub fn Game.judge(self, reply: Reply) -> Answer {
+  side = @board.to_move
+  if @charge_for(reply) > @clock(side) { return :fault(:out_of_time) }
+  if reply.answer is :move(pit) and @board.seeds(side, pit) == 0 { return :fault(:empty_pit(pit)) }
+  reply.answer
+}
+
 // Rules on the reply of the side to move.
 pub fn Game.rule(edit self, reply: Reply) {
   require @outcome is none
@@ -107,13 +119,9 @@ pub fn Game.rule(edit self, reply: Reply) {
     @clock(mover) == (old self).clock(mover) - max(reply.waited - free, 0s) + @control.increment
   }
 
-  side = @board.to_move
-  charged = max(reply.waited - @free_time(reply.was_launched), 0s)
-  if charged > @clock(side) { return @forfeit(side, :out_of_time) }
-  match reply.answer {
-    :fault(fault) => @forfeit(side, fault)
-    :move(pit) if @board.seeds(side, pit) == 0 => @forfeit(side, :empty_pit(pit))
-    :move(pit) => @play(pit, charged)
+  match @judge(reply) {
+    :fault(fault) => @forfeit(@board.to_move, fault)
+    :move(pit) => @play(pit, @charge_for(reply))
   }
 }
 

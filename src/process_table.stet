@@ -101,6 +101,11 @@ pub fn Entry.overall_state(self) -> State {
   :dead
 }
 
+pub fn Entry.has_died(self) -> Bool {
+  now = read_entry("/proc/{@pid}") else return true
+  now.start_time != @start_time or now.overall_state() is :dead
+}
+
 // Returns none if the process has died.
 pub fn Entry.signal_state(self) -> SignalState? {
   var pending: u64 = 0, handled: u64 = 0
@@ -109,11 +114,10 @@ pub fn Entry.signal_state(self) -> SignalState? {
   for folder in @thread_folders() {
     status = (read_file(folder, "status") else continue).utf8_lossy()
     pending |= read_masks(status, ["ShdPnd", "SigPnd"]) else fail io.error(folder, :invalid)
-    handled |= read_masks(status, ["SigCgt"]) else fail io.error(folder, :invalid)
+    handled |= read_masks(status, ["SigCgt", "SigBlk"]) else fail io.error(folder, :invalid)
   }
 
-  now = try read_entry("/proc/{@pid}")
-  if now.start_time != @start_time or now.overall_state() is :dead { return none }
+  if @has_died() { return none }
   SignalState { pending: signals.from_mask(pending), handled: signals.from_mask(handled) }
 }
 

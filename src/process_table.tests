@@ -57,7 +57,7 @@ test "all 64 signals are read, from every thread" {
   Fs.files["/proc/60/task/60/status"] = status_with("0", "8000000000000001", "0", "2000")
   Fs.files["/proc/60/task/61/status"] = status_with("4000", "8000000000000001", "80000000", "2000")
   entry = read_entry("/proc/60") else panic("it's there")
-  expect entry.signal_state() == SignalState { pending: [1, 15, 64], handled: [14] }
+  expect entry.signal_state() == SignalState { pending: [1, 15, 64], handled: [14, 32] }
 
   // This is an earlier process that had the same pid.
   expect Entry { ..entry, start_time: 5 }.signal_state() is none

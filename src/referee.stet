@@ -16,6 +16,10 @@ pub port Bots {
   listen(side: Side, wait: Duration) within forever
     -> output(List<u8>) | died(Fault) | paused | broken(Text)
 
+  // Says whether a process of the bot's has died since it was woken to a signal that came while it
+  // was frozen. If so, the next `wake` launches it again.
+  check(side: Side) within forever -> unharmed | harmed | broken(Text)
+
   // Returns :frozen once neither the bot nor any of its helpers can run.
   freeze(side: Side) within forever -> frozen | refused(Fault) | broken(Text)
 }
@@ -34,8 +38,7 @@ pub fn play(edit game: Game) {
   var inboxes = [Inbox.new(), Inbox.new()]
   while game.outcome is none {
     side = game.board.to_move
-    reply = ask(edit game, edit inboxes[Int(side)])
-    game.rule(reply)
+    take_turn(edit game, edit inboxes[Int(side)])
     if game.outcome is not none or game.board.to_move == side { continue }
     match Bots.freeze(side) {
       :frozen => {}
@@ -44,6 +47,29 @@ pub fn play(edit game: Game) {
       :canceled | :timed_out => fail Stoppage.interrupted
       :malformed => panic("Bots is provided in this process")
     }
+  }
+}
+
+fn take_turn(edit game: Game, edit inbox: Inbox) {
+  require game.outcome is none
+
+  var reply = ask(edit game, edit inbox)
+
+  // A fault may be the opponent's doing. A new process has no such excuse, so once is enough.
+  if game.judge(reply) is :fault(_) and was_harmed(game.board.to_move) {
+    reply = ask(edit game, edit inbox)
+  }
+
+  game.rule(reply)
+}
+
+fn was_harmed(side: Side) -> Bool {
+  match Bots.check(side) {
+    :unharmed => false
+    :harmed => true
+    :broken(why) => fail Stoppage.broken(why)
+    :canceled | :timed_out => fail Stoppage.interrupted
+    :malformed => panic("Bots is provided in this process")
   }
 }
 

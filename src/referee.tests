@@ -7,6 +7,7 @@ type Step =
   | say(Text)
   | answer  // with the first legal move
   | exit
+  | succumb  // to a signal that came while it was frozen
   | pause
   | hold_up_referee(Duration)
 
@@ -18,6 +19,7 @@ type FakeBot {
   is_awake: Bool = false,
   can_freeze: Bool = true,
   is_killed_when_frozen: Bool = false,
+  has_succumbed: Bool = false,
 }
 
 type FakeBots { bots: [FakeBot; 2] }
@@ -36,7 +38,8 @@ FakeBots is Bots {
     bot.request = request
     bot.is_awake = true
     if not replace(edit bot.is_launched, true) { return :launched }
-    if bot.is_killed_when_frozen { :relaunched } else { :resumed }
+    was_harmed = replace(edit bot.has_succumbed, false) or bot.is_killed_when_frozen
+    if was_harmed { :relaunched } else { :resumed }
   }
 
   fn listen(edit self, side: Side, wait: Duration) -> Bots.listen {
@@ -50,6 +53,10 @@ FakeBots is Bots {
       :say(text) => :output(text.into_bytes())
       :answer => :output(first_legal_move(bot.request).into_bytes())
       :exit => :died(:exited(0))
+      :succumb => {
+        bot.has_succumbed = true
+        :output([])
+      }
       :pause => {
         _ = tasks.sleep(1h)
         :paused
@@ -59,6 +66,10 @@ FakeBots is Bots {
         :output([])
       }
     }
+  }
+
+  fn check(self, side: Side) -> Bots.check {
+    if @bots[Int(side)].has_succumbed { :harmed } else { :unharmed }
   }
 
   fn freeze(edit self, side: Side) -> Bots.freeze {
@@ -113,6 +124,16 @@ test "a bot that's launched again starts up for free, and its old output is forg
   steps: List<Step> = [:say("move 1 1\nmove 3"), :think(100ms)]
   game = game_between(FakeBot { steps, is_killed_when_frozen: true }, FakeBot { steps: [] })
   expect game.board.is_over() and game.clock(:south) == 1s and game.relaunches.first() == 3
+}
+
+test "a fault that follows a fatal signal is excused, and costs no time" {
+  fault: Step = each(:exit, :think(800ms), :say("move 3\n"), :say("move 3 1\n"))
+  game = game_of([:answer, :think(300ms), :succumb, fault], [])
+  expect game.board.is_over() and game.clock(:south) == 1s and game.relaunches == [3]
+}
+
+test "a bot that's been launched again is judged as usual" {
+  expect game_of([:answer, :succumb, :exit, :exit], []).outcome == :forfeited(:south, :exited(0))
 }
 
 test "when both misbehave, the one whose turn comes first forfeits" {

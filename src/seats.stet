@@ -34,7 +34,7 @@ pub Seats is Bots {
   fn wake(edit self, side: Side, request: Str) -> Bots.wake {
     edit seat = @seats[Int(side)]
     if edit seat.bot is some(frozen) {
-      was_harmed = frozen.was_harmed_while_frozen() catch e {
+      was_harmed = frozen.was_harmed() catch e {
         return if e.reason is :canceled { :canceled } else { :broken("can't look at a bot: {e}") }
       }
 
@@ -81,6 +81,15 @@ pub Seats is Bots {
     death = awake.listen(wait, edit output)
     if death is some(fault) { return :died(fault) }
     if output.is_empty() and tasks.is_canceled() { :canceled } else { :output(output) }
+  }
+
+  fn check(edit self, side: Side) -> Bots.check {
+    edit awake = @seats[Int(side)].bot else return :unharmed
+    was_harmed = awake.was_harmed() catch e {
+      return if e.reason is :canceled { :canceled } else { :broken("can't look at a bot: {e}") }
+    }
+
+    if was_harmed { :harmed } else { :unharmed }
   }
 
   fn freeze(edit self, side: Side) -> Bots.freeze {

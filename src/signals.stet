@@ -3,8 +3,9 @@
 // Linux's signal numbers.
 pub type Signal = Int where 1 <= it <= 64
 
-// `pending` are waiting for a process or one of its threads. `handled` are those that it catches.
-// Blocking one isn't enough, since a shell is often frozen in a moment when it blocks them all.
+// `pending` are waiting for a process or one of its threads. `handled` are those that it catches or
+// blocks. They may still end it: a handler can exit, and a shell is often frozen in a moment when
+// it blocks them all.
 pub data SignalState { pending: List<Signal>, handled: List<Signal> }
 
 // Reads a mask from /proc, which has bit 0 for signal 1.
@@ -19,39 +20,41 @@ pub fn from_mask(mask: u64) -> List<Signal> {
 
 // `:maybe_own` is for those that a bot's own timers and files raise too. /proc doesn't show who
 // sent a signal.
-type Kind = mild | maybe_own | hostile
+type Kind = routine | maybe_own | hostile
 
 table kind_of(signal: Signal) -> Kind {
-  17..=23 or 28                   => :mild       // SIGCHLD, job control, SIGURG and SIGWINCH
-  14 or 26 or 27 or 29 or 32..=64 => :maybe_own  // the timers, SIGIO and the real-time signals
-  else                            => :hostile
+  17..=22                        => :routine    // SIGCHLD and job control, as in any freeze
+  14 or 23 or 26..=29 or 32..=64 => :maybe_own  // timers, I/O, SIGWINCH and the real-time signals
+  else                           => :hostile
 }
 
-// Whether the process can't be trusted to survive what has come since it was frozen.
-pub fn is_harmed(frozen: SignalState, now: SignalState) -> Bool {
-  // No signal that would end it is overlooked. signal(7) lists the eight that wouldn't.
+// A process that's `:at_risk` can be woken, but isn't to blame if it then dies.
+pub type Condition = untouched | at_risk | harmed
+
+// Judges the signals that have come since a process was frozen.
+pub fn condition(frozen: SignalState, now: SignalState) -> Condition {
+  // No signal is overlooked, except SIGCHLD and job control, which can't end a process. Nor is it
+  // woken to one that it has no way to survive.
   claim every signal in now.pending {
-    if not frozen.pending.has(signal)
-        and not now.handled.has(signal)
-        and signal is not 17..=23 | 28 {
-      result
+    if not frozen.pending.has(signal) and signal is not 17..=22 {
+      result is not :untouched and (now.handled.has(signal) or result is :harmed)
     }
   }
 
-  // It isn't harmed by its own timer or children, or by what it had sent itself before.
+  // What it had sent itself before is no excuse, and it isn't replaced for handling its own timer.
+  claim if every signal in now.pending { frozen.pending.has(signal) or signal is 17..=22 } {
+    result is :untouched
+  }
+
   claim if every signal in now.pending {
-    frozen.pending.has(signal)
-      or signal == 17
-      or (signal is 14 | 26 | 27 | 32..=64 and now.handled.has(signal))
+    signal is 17..=22 or (signal is 14 | 26 | 27 | 32..=64 and now.handled.has(signal))
   } {
-    not result
+    result is not :harmed
   }
 
-  now.pending.any(
-    signal => not frozen.pending.has(signal) and match kind_of(signal) {
-      :mild => false
-      :maybe_own => not now.handled.has(signal)
-      :hostile => true
-    }
-  )
+  arrived =
+    now.pending.filter(signal => not frozen.pending.has(signal) and kind_of(signal) is not :routine)
+  if arrived.is_empty() { return :untouched }
+  may_survive = arrived.all(signal => kind_of(signal) is :maybe_own and now.handled.has(signal))
+  if may_survive { :at_risk } else { :harmed }
 }

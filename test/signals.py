@@ -2,9 +2,10 @@
 """An opponent gains nothing by signaling a frozen bot, its helper or its watcher."""
 import re
 import resource
+from pathlib import Path
 from signal import (
     SIGALRM, SIGCHLD, SIGCONT, SIGINT, SIGKILL, SIGQUIT, SIGRTMIN, SIGSTOP, SIGTERM, SIGTSTP,
-    SIGTTIN, SIGTTOU, SIGURG, SIGWINCH,
+    SIGTTIN, SIGTTOU, SIGURG, SIGVTALRM, SIGWINCH, SIGXCPU,
 )
 
 from club import Evening, expect_equal, write_bot, write_python_bot
@@ -15,16 +16,14 @@ EVERY_SIGNAL = set(range(1, 65))
 FATAL = EVERY_SIGNAL - {SIGCHLD, SIGCONT, SIGSTOP, SIGTSTP, SIGTTIN, SIGTTOU, SIGURG, SIGWINCH}
 
 
-def expect_no_gain(attack, is_relaunched):
+def expect_no_gain(attack, is_relaunched, turn=6):
     """The attack comes on turn 5, which is North's, so only in the first game."""
     write_bot("killer", f'while ask; do [ "$turn" = 5 ] && {attack}; answer; done')
     evening = Evening("victim", "killer")
     verdicts = evening.finish()
     relaunches = re.findall(r"(\w+) was killed.*\n(\d+)", evening.replay(1) + evening.replay(2))
-    expect_equal(
-        (attack, verdicts, relaunches),
-        (attack, ["killer wins 36-12", "victim wins 36-12"], [("victim", "6")] * is_relaunched),
-    )
+    expect_equal((attack, verdicts), (attack, ["killer wins 36-12", "victim wins 36-12"]))
+    expect_equal((attack, relaunches), (attack, [("victim", str(turn))] * is_relaunched))
 
 
 write_bot("victim", "sleep 100 & echo $$ > bot; echo $! > helper; echo $PPID > watcher; play")
@@ -48,11 +47,51 @@ write_python_bot("tgkill", "import ctypes; ctypes.CDLL(None).tgkill(*map(int, sy
 for number in [SIGTERM, SIGALRM, SIGRTMIN]:
     expect_no_gain(f"./tgkill $(cat thread) {number:d}", True)
 
+# Catching a signal doesn't mean surviving it. Bash catches these to run its trap, and then dies.
+write_bot("victim", "echo $$ > bot; trap : EXIT; play")
+Path("victim").write_text(Path("victim").read_text().replace("/bin/sh", "/usr/bin/env bash"))
+for number in [SIGALRM, SIGVTALRM, SIGXCPU]:
+    expect_no_gain(f"kill -{number:d} $(cat bot)", True)
+
+write_bot("victim", "echo $$ > bot; trap 'exit 1' ALRM WINCH RTMIN; play")
+for number in [SIGALRM, SIGWINCH, SIGRTMIN]:
+    expect_no_gain(f"kill -{number:d} $(cat bot)", True)
+
+# Here it's a helper that dies of it, and its bot then plays illegally.
+write_bot("victim", """
+exec 3<&0
+(trap 'exit 1' ALRM; play) <&3 &
+echo $! > helper
+until wait; do :; done
+echo move
+sleep 100
+""")
+expect_no_gain("kill -ALRM $(cat helper)", True)
+
+# The signal may be blocked for some turns. The victim's next ones are 6 and 8.
+BLOCK = "signal.pthread_sigmask(signal.SIG_BLOCK, [signal.SIGALRM])\n"
+write_python_bot("victim", BLOCK + """
+with open("bot", "w") as file: print(os.getpid(), file=file)
+while True:
+    turn, pit = ask()
+    if turn == 8: signal.pthread_sigmask(signal.SIG_SETMASK, [])
+    answer(turn, pit)
+""")
+expect_no_gain("kill -ALRM $(cat bot)", True, turn=8)
+
 # A bot's own timer goes off while it's frozen. That's only a reason to launch it again if it would
 # die of it.
-write_python_bot("victim", """
-signal.signal(signal.SIGALRM, lambda *_: None)
-signal.setitimer(signal.ITIMER_REAL, 0.02, 0.02)
-play()
-""")
-expect_no_gain("sleep 0.1", False)
+TIMER = "signal.setitimer(signal.ITIMER_REAL, 0.02, 0.02)\n"
+CATCH = "signal.signal(signal.SIGALRM, lambda *_: None)\n"
+for handling in [CATCH, BLOCK]:
+    write_python_bot("victim", handling + TIMER + "play()")
+    expect_no_gain("sleep 0.1", False)
+
+# Nor does its timer excuse a fault that it lives through.
+write_bot("slow", "while ask; do sleep 0.1; answer; done")
+for fault, reason in [("print('move', flush=True)", "played illegally"), ("pass", "ran out of time")]:
+    write_python_bot("timed", CATCH + TIMER + f"answer(*ask()); ask(); {fault}; time.sleep(100)")
+    evening = Evening("timed", "slow", "--clock", "1s", "--startup", "10s")
+    for verdict in evening.finish():
+        assert verdict.startswith(f"slow wins by forfeit, as timed {reason}"), verdict
+    assert "launched again" not in evening.replay(1) + evening.replay(2)
