@@ -14,7 +14,7 @@ pub const max_threads = 500
 const max_attempts = 500
 
 // The processes that were frozen, with each parent before its children. `when_frozen` has the
-// signals that each stopped one had then, by its pid.
+// signals that each one had then, by its pid.
 pub type Family { members: List<Entry>, when_frozen: Map<Int, SignalState> }
 
 // After `:refused`, some of the family may be frozen.
@@ -55,9 +55,7 @@ pub fn freeze(bot: exec.Child) -> Freezing {
 fn Family.of(take members: List<Entry>) -> Family {
   var when_frozen = Map<Int, SignalState>()
   for member in members {
-    if member.state is :stopped and member.signal_state() is some(state) {
-      when_frozen[member.pid] = state
-    }
+    if member.signal_state() is some(state) { when_frozen[member.pid] = state }
   }
 
   Family { members, when_frozen }

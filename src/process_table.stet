@@ -17,13 +17,18 @@ table state_of(letter: Str) -> State {
   else       => :running
 }
 
+// The kernel's PF_EXITING and PF_SIGNALED. A thread that has either is as good as dead, though it
+// may still be shown as running or held.
+const dying_flags = 0x4 | 0x400
+
 fn parse_stat(stat: [u8]) -> Entry? {
   // The second field is a name in parentheses. A process can put anything there, even ") T 1".
   text = stat.utf8_lossy()
   fields = (try text.cut_last(')').1).words().list()
+  flags = try fields.get(6)?.to_int()
   entry = Entry {
     pid: try text.cut(' ').0.to_int(),
-    state: state_of(try fields.get(0)),
+    state: if (flags & dying_flags) != 0 { :dead } else { state_of(try fields.get(0)) },
     parent: try fields.get(1)?.to_int(),
     threads: try u32.of(try fields.get(17)?.to_int()),
     start_time: try fields.get(19)?.to_int(),

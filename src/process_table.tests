@@ -11,6 +11,11 @@ test "a process can't disguise itself by its name" {
   expect parse_stat("30 (x) R 20") is none
 }
 
+test "a process that's exiting or dumping core is dead, whatever its letter" {
+  stat = stat_line(30, "sh", each("R", "D"), 20).replace("4194304", each("4194308", "4195840"))
+  expect parse_stat(stat)?.state == :dead
+}
+
 expect parse_stat(stat_line(1, "init", "T", 20)) is none
 
 fn machine() -> FakeDisk {

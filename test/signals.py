@@ -1,5 +1,6 @@
 #!/usr/bin/env python3
 """An opponent gains nothing by signaling a frozen bot, its helper or its watcher."""
+import os
 import re
 import resource
 from pathlib import Path
@@ -46,6 +47,22 @@ play()
 write_python_bot("tgkill", "import ctypes; ctypes.CDLL(None).tgkill(*map(int, sys.argv[1:]))")
 for number in [SIGTERM, SIGALRM, SIGRTMIN]:
     expect_no_gain(f"./tgkill $(cat thread) {number:d}", True)
+
+# A process that's starting another can't be stopped, but is held in the kernel until that's done.
+# This one stays there, since nobody writes to the pipe that its child opens.
+os.mkfifo("fifo")
+write_python_bot("spawner", """
+os.posix_spawn("/bin/true", ["true"], {}, file_actions=[(os.POSIX_SPAWN_OPEN, 0, "fifo", 0, 0)])
+""")
+write_bot("victim", """
+./spawner &
+echo $! > helper
+until grep -q ') D' /proc/$!/stat; do sleep 0.01; done
+play
+""")
+expect_no_gain(":", False)
+for number in [SIGKILL, SIGTERM]:
+    expect_no_gain(f"kill -{number:d} $(cat helper)", True)
 
 # Catching a signal doesn't mean surviving it. Bash catches these to run its trap, and then dies.
 write_bot("victim", "echo $$ > bot; trap : EXIT; play")
