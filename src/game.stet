@@ -58,6 +58,10 @@ pub type Game {
   claim if @outcome is some(:drawn) { @board.store(:south) == @board.store(:north) }
 
 pub fn Game.new(control: TimeControl) -> Game {
+  claim every side: Side { result.clock(side) == control.clock }
+  claim result.board == Board.new() and result.control == control
+  claim result.turns.is_empty() and result.outcome is none
+
   Game { control, board: Board.new(), south_clock: control.clock, north_clock: control.clock }
 }
 
@@ -68,10 +72,17 @@ pub fn Game.clock(self, side: Side) -> Duration {
 // Turns count from 1, and an extra turn has a number of its own.
 pub fn Game.turn_number(self) -> Int { @turns.size + 1 }
 
-pub fn Game.note_relaunch(edit self) { @relaunches.push(@turn_number()) }
+pub fn Game.note_relaunch(edit self) {
+  // It costs nobody anything.
+  claim self == Game { ..old self, relaunches: @relaunches }
+
+  @relaunches.push(@turn_number())
+}
 
 // How long the side to move may take.
 pub fn Game.allowance(self, was_launched: Bool) -> Duration {
+  claim result == @clock(@board.to_move) + if was_launched { @control.startup } else { 0s }
+
   @clock(@board.to_move) + @free_time(was_launched)
 }
 
@@ -96,10 +107,11 @@ pub fn Game.rule(edit self, reply: Reply) {
   require @outcome is none
 
   spec mover = old @board.to_move
+  spec clock = (old self).clock(mover)
   spec free = if reply.was_launched { old @control.startup } else { 0s }
-  spec is_good = reply.waited - free <= (old self).clock(mover)
-    and reply.answer is :move(chosen)
-    and (old @board).seeds(mover, chosen) > 0
+  spec is_late = reply.waited - free > clock
+  spec is_good =
+    not is_late and reply.answer is :move(chosen) and (old @board).seeds(mover, chosen) > 0
 
   // A legal move that comes in time is played, and anything else is a forfeit.
   claim (@outcome is some(:forfeited(_, _))) == not is_good
@@ -108,15 +120,35 @@ pub fn Game.rule(edit self, reply: Reply) {
     @turns.last() is some(turn) and reply.answer == :move(turn.pit) and turn.board == @board
   }
 
-  claim if is_good and reply.answer is :move(pit) { @board == board_after(old @board, pit) }
+  claim if is_good and reply.answer is :move(pit) { @board == after_move(old @board, pit).0 }
   claim if not is_good { @board == old @board }
+
+  // A forfeit has the right reason.
+  claim if @outcome is some(:forfeited(_, reason)) {
+    match reply.answer {
+      _ if is_late => reason is :out_of_time
+      :fault(fault) => reason == fault
+      :move(pit) => reason == :empty_pit(pit)
+    }
+  }
+
+  // The record has what the move did and what it cost, and earlier turns stay as they were.
+  claim (old @turns).is_prefix_of(@turns)
+  claim if is_good and @turns.last() is some(turn) {
+    turn.side == mover
+      and turn.effects == after_move(old @board, turn.pit).1
+      and turn.charged == max(reply.waited - free, 0s)
+      and turn.clock == @clock(mover)
+  }
+
+  claim @control == old @control and @relaunches == old @relaunches
 
   // The side that's waiting can't lose time or forfeit, and the mover pays only for its own wait.
   claim @clock(mover.opponent()) == (old self).clock(mover.opponent())
   claim if @outcome is some(:forfeited(side, _)) { side == mover }
-  claim @clock(mover) >= (old self).clock(mover) - reply.waited
+  claim @clock(mover) >= clock - reply.waited
   claim if is_good {
-    @clock(mover) == (old self).clock(mover) - max(reply.waited - free, 0s) + @control.increment
+    @clock(mover) == clock - max(reply.waited - free, 0s) + @control.increment
   }
 
   match @judge(reply) {
@@ -126,14 +158,16 @@ pub fn Game.rule(edit self, reply: Reply) {
 }
 
 // Only claims use this.
-fn board_after(take board: Board, pit: Pit) -> Board {
-  _ = board.play(pit)
-  board
+fn after_move(take board: Board, pit: Pit) -> (Board, Effects) {
+  effects = board.play(pit)
+  (board, effects)
 }
 
 // A game that has ended can't be forfeited, whatever a bot does afterward.
 pub fn Game.forfeit(edit self, side: Side, take fault: Fault) {
   require @outcome is none
+
+  claim self == Game { ..old self, outcome: :forfeited(side, old fault) }
 
   @outcome = :forfeited(side, fault)
 }

@@ -8,6 +8,8 @@ pub table Side | title: Str {
 }
 
 pub fn Side.opponent(self) -> Side {
+  claim result != self
+
   if self is :south { :north } else { :south }
 }
 
@@ -35,6 +37,11 @@ pub data Sweep { south: Int, north: Int }
 pub data Effects { capture: Capture?, has_extra_turn: Bool, sweep: Sweep? }
 
 pub fn Board.new() -> Board {
+  claim result.to_move is :south
+  claim every side: Side {
+    result.store(side) == 0 and every pit: Pit { result.seeds(side, pit) == 4 }
+  }
+
   Board { holes: [4, 4, 4, 4, 4, 4, 0, 4, 4, 4, 4, 4, 4, 0], to_move: :south }
 }
 
@@ -74,6 +81,17 @@ pub fn Board.play(edit self, pit: Pit) -> Effects {
   claim (@to_move == mover) == result.has_extra_turn
   claim (result.capture is not none) == captures(before, pit)
   claim (result.sweep is not none) == @is_over()
+
+  // So do the numbers that a replay quotes.
+  claim if result.capture is some(capture) {
+    capture.pit == landing(before, pit) + 1
+      and capture.seeds == captured(before, pit, own_store) - sown(before, pit, own_store)
+  }
+
+  claim if result.sweep is some(sweep) {
+    swept_to(sweep, mover) == left_before(before, pit, own_store)
+      and swept_to(sweep, mover.opponent()) == left_before(before, pit, other_store)
+  }
 
   // Nobody loses seeds from their store, or is asked to move with nothing to play.
   claim every side: Side { @store(side) >= (old self).store(side) }
@@ -227,5 +245,12 @@ spec fn scored(holes: Holes, pit: Pit, hole: Int) -> Int {
     captured(holes, pit, hole) + left_before(holes, pit, hole)
   } else {
     0
+  }
+}
+
+spec fn swept_to(sweep: Sweep, side: Side) -> Int {
+  match side {
+    :south => sweep.south
+    :north => sweep.north
   }
 }
