@@ -15,6 +15,7 @@ pub port Bots {
   // suspended the game, with both bots frozen.
   listen(side: Side, wait: Duration) within forever
     -> output(List<u8>) | died(Fault) | paused | broken(Text)
+    guarded claim if result is :died(fault) { fault is :exited(_) | :killed(_) }
 
   // Says whether a process of the bot's has died since it was woken to a signal that came while it
   // was frozen. If so, the next `wake` launches it again.
@@ -107,8 +108,43 @@ fn wait_for_answer(
   // An answer that the referee has found is never ruled late.
   claim if succeeds { 0s <= result.1 <= allowance }
 
+  // The answer is the one in the bot's output. Only if there's none has it died or run out of time.
+  claim if succeeds {
+    output = old inbox.unread + heard()
+    has_died = last Bots.listen returned :died(_)
+    match result.0 {
+      :fault(:out_of_time) => protocol.is_reading_of(none, output, turn, false) and not has_died
+      :fault(fault) if fault is :exited(_) | :killed(_) => protocol.is_reading_of(
+        none, output, turn, true,
+      )
+        and last Bots.listen returned :died(cause)
+        and cause == fault
+      answer => protocol.is_reading_of(answer, output, turn, has_died)
+    }
+  }
+
+  // It only runs out of time once it has had all of it, and the referee has then looked once more.
+  claim if succeeds and result.0 is :fault(:out_of_time) {
+    result.1 == allowance and looked_at_the_end()
+  }
+
+  // The time is what the clock showed while the referee was listening, less any that it was held
+  // up.
+  claim if succeeds { result.1.micros() == min(micros_owed(), allowance.micros()) }
+  claim if succeeds { result.1.micros() <= micros_listening() }
+  claim before Bots.listen(bot, wait) { bot == side and 0s <= wait <= 20ms }
+
   var waited = 0s, last_look = Clock.monotonic(), has_time = true
   loop {
+    invariant 0s <= waited <= allowance
+    invariant inbox.unread == old inbox.unread + heard()
+    invariant not last Bots.listen returned :died(_)
+    invariant has_time or (waited == allowance and looked_at_the_end())
+    invariant Clock.monotonic.calls.size == Bots.listen.calls.size + 1
+    invariant Clock.monotonic.calls[Bots.listen.calls.size].result == last_look
+    invariant waited.micros() == min(micros_owed(), allowance.micros())
+    invariant waited.micros() <= micros_listening()
+
     if inbox.take_answer(turn, has_ended: false) is some(answer) { return (answer, waited) }
     if not has_time { return (:fault(:out_of_time), waited) }
 
@@ -116,14 +152,14 @@ fn wait_for_answer(
     // pipe.
     wait = min(allowance - waited, tick)
     has_time = wait > 0s
-    heard = Bots.listen(side, wait)
+    news = Bots.listen(side, wait)
     now = Clock.monotonic()
-    if heard is not :paused {
+    if news is not :paused {
       waited = min(waited + (now - last_look).clamp(0s, wait + max_overrun), allowance)
     }
 
     last_look = now
-    match heard {
+    match news {
       :output(bytes) => inbox.add(bytes)
       :paused => has_time = true  // That wasn't a look.
       :died(fault) => return (inbox.take_answer(turn, has_ended: true) else :fault(fault), waited)
@@ -132,4 +168,34 @@ fn wait_for_answer(
       :malformed => panic("Bots is provided in this process")
     }
   }
+}
+
+// All the output that has come from the bot.
+spec fn heard() -> [u8] {
+  Bots.listen.calls.flat_map(call => if call.result is some(:output(bytes)) { bytes } else { [] })
+}
+
+// The latest look had no time left to wait, and wasn't lost to a pause.
+spec fn looked_at_the_end() -> Bool { last Bots.listen(_, wait) returned :output(_) and wait == 0s }
+
+// The time between the readings of the clock on either side of a look. A pause counts for nothing.
+spec fn micros_of_look(index: Int) -> Int {
+  readings = Clock.monotonic.calls
+  if Bots.listen.calls.get(index)?.result is not some(:paused)
+      and readings.get(index)?.result is some(start)
+      and readings.get(index + 1)?.result is some(end) {
+    max((end - start).micros(), 0)
+  } else {
+    0
+  }
+}
+
+spec fn micros_listening() -> Int {
+  range_list(0, Bots.listen.calls.size).sum(index => micros_of_look(index))
+}
+
+// Each look counts for at most 5 ms more than it was meant to take.
+spec fn micros_owed() -> Int {
+  range_list(0, Bots.listen.calls.size)
+    .sum(index => min(micros_of_look(index), Bots.listen.calls[index].args.wait.micros() + 5000))
 }
