@@ -72,9 +72,13 @@ pub fn Game.clock(self, side: Side) -> Duration {
 // Turns count from 1, and an extra turn has a number of its own.
 pub fn Game.turn_number(self) -> Int { @turns.size + 1 }
 
+pub spec fn Game.differs_only_in_relaunches(self, other: Game) -> Bool {
+  self == Game { ..other, relaunches: @relaunches }
+}
+
 pub fn Game.note_relaunch(edit self) {
   // It costs nobody anything.
-  claim self == Game { ..old self, relaunches: @relaunches }
+  claim @differs_only_in_relaunches(old self)
 
   @relaunches.push(@turn_number())
 }

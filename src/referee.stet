@@ -23,6 +23,7 @@ pub port Bots {
 
   // Returns :frozen once neither the bot nor any of its helpers can run.
   freeze(side: Side) within forever -> frozen | refused(Fault) | broken(Text)
+    guarded claim if result is :refused(fault) { fault is :would_not_freeze | :too_many_helpers }
 }
 
 // Why a game was left unfinished. Neither bot is to blame.
@@ -34,10 +35,25 @@ const tick = 20ms
 const max_overrun = 5ms
 
 pub fn play(edit game: Game) {
+  require game.outcome is none
+
   claim succeeds == (game.outcome is not none)
+
+  // A bot is only woken once its opponent has been frozen, unless that has yet to be launched.
+  claim before Bots.wake(side, _) { is_asleep(side.opponent()) }
+
+  // Only the bot that was woken last can forfeit, so never one that's frozen.
+  claim if game.outcome is some(:forfeited(side, _)) { was_woken_last(side) }
+
+  // It's only ruled out of time after a last look for its answer.
+  claim if game.outcome is some(:forfeited(_, :out_of_time)) { looked_at_the_end() }
 
   var inboxes = [Inbox.new(), Inbox.new()]
   while game.outcome is none {
+    invariant game.outcome is not none or is_asleep(game.board.to_move.opponent())
+    invariant if game.outcome is some(:forfeited(side, _)) { was_woken_last(side) }
+    invariant if game.outcome is some(:forfeited(_, :out_of_time)) { looked_at_the_end() }
+
     side = game.board.to_move
     take_turn(edit game, edit inboxes[Int(side)])
     if game.outcome is not none or game.board.to_move == side { continue }
@@ -53,6 +69,24 @@ pub fn play(edit game: Game) {
 
 fn take_turn(edit game: Game, edit inbox: Inbox) {
   require game.outcome is none
+
+  // The ruling is on the bot's latest reply, just as it came.
+  claim before Game.rule(_, ruled_on) { last ask returned reply and reply == ruled_on }
+  claim if succeeds { Game.rule.calls.size == 1 }
+
+  // A bot only forfeits if it's unharmed, or has had a second try.
+  claim if game.outcome is some(:forfeited(_, _)) {
+    last Bots.check(old game.board.to_move) returned :unharmed or ask.calls.size == 2
+  }
+
+  // A good move always stands, and only harm earns a second try.
+  claim before ask(asked_in, _) {
+    ask never called
+      or (ask.calls.size == 1
+        and last Bots.check(old game.board.to_move) returned :harmed
+        and last ask returned first
+        and asked_in.judge(first) is :fault(_))
+  }
 
   var reply = ask(edit game, edit inbox)
 
@@ -76,6 +110,29 @@ fn was_harmed(side: Side) -> Bool {
 
 // Asks the side to move for its move.
 fn ask(edit game: Game, edit inbox: Inbox) -> Reply {
+  // Asking costs neither side anything, and only the side to move is woken.
+  claim game.differs_only_in_relaunches(old game)
+  claim before Bots.wake(side, _) { side == old game.board.to_move }
+
+  // The bot gets its own clock, and the startup time only if it was launched for this turn.
+  claim before wait_for_answer(side, turn, allowance, _) {
+    side == old game.board.to_move
+      and turn == (old game).turns.size + 1
+      and allowance == (old game).allowance(not last Bots.wake returned :resumed)
+  }
+
+  // The reply is what came of waiting, unless the bot couldn't be launched.
+  claim if succeeds {
+    if last Bots.wake returned :not_launched(_) {
+      result.answer is :fault(:not_launched(_)) and result.waited == 0s
+    } else {
+      result.was_launched == not (last Bots.wake returned :resumed)
+        and last wait_for_answer returned (answer, waited)
+        and answer == result.answer
+        and waited == result.waited
+    }
+  }
+
   side = game.board.to_move
   was_launched = match Bots.wake(side, protocol.request(game)) {
     :resumed => false
@@ -169,6 +226,13 @@ fn wait_for_answer(
     }
   }
 }
+
+// Each time that it was woken, it has since been frozen.
+spec fn is_asleep(side: Side) -> Bool {
+  after Bots.wake(woken, _) returned _ { woken != side or Bots.freeze(side) returned :frozen }
+}
+
+spec fn was_woken_last(side: Side) -> Bool { last Bots.wake(woken, _) returned _ and woken == side }
 
 // All the output that has come from the bot.
 spec fn heard() -> [u8] {
