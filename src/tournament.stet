@@ -11,14 +11,48 @@ pub fn Pairing.bot(self, side: Side) -> Size {
 // Each bot meets every other once from each side. In each round every bot plays once as South and
 // once as North, so an evening that's cut short is still roughly even.
 pub fn schedule(bots: Size) -> List<Pairing> {
+  claim every south in 0..bots {
+    every north in 0..bots {
+      pairings_of(result, south, north) == if south == north { 0 } else { 1 }
+    }
+  }
+
+  claim every pairing in result { pairing.south < bots and pairing.north < bots }
+
   var pairings = List<Pairing>()
   for round in 1..bots {
+    invariant every pairing in pairings { pairing.south < bots and pairing.north < bots }
+    invariant every a in 0..bots {
+      every b in 0..bots {
+        pairings_of(pairings, a, b) == if 0 < round_of(a, b, bots) < round { 1 } else { 0 }
+      }
+    }
+
     for south in 0..bots {
+      invariant every pairing in pairings { pairing.south < bots and pairing.north < bots }
+      invariant every a in 0..bots {
+        every b in 0..bots {
+          pairings_of(pairings, a, b)
+            == if 0 < round_of(a, b, bots) < round + Int(a < south) { 1 } else { 0 }
+        }
+      }
+
+      prove (south + round) % bots
+        == if south + round < bots { south + round } else { south + round - bots }
       pairings.push(Pairing { south, north: (south + round) % bots })
     }
   }
 
   pairings
+}
+
+spec fn pairings_of(pairings: [Pairing], south: Int, north: Int) -> Int {
+  pairings.count(pairing => pairing.south == south and pairing.north == north)
+}
+
+// The round in which these two meet, or 0 if they're the same bot.
+spec fn round_of(south: Int, north: Int, bots: Int) -> Int {
+  if north >= south { north - south } else { north - south + bots }
 }
 
 pub data Result { pairing: Pairing, outcome: Outcome }
