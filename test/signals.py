@@ -106,7 +106,7 @@ for handling in [CATCH, BLOCK]:
 
 # Nor does its timer excuse a fault that it lives through.
 write_bot("slow", "while ask; do sleep 0.1; answer; done")
-for fault, reason in [("print('move', flush=True)", "played illegally"), ("pass", "ran out of time")]:
+for fault, reason in [("answer(0, 0)", "played illegally"), ("pass", "ran out of time")]:
     write_python_bot("timed", CATCH + TIMER + f"answer(*ask()); ask(); {fault}; time.sleep(100)")
     evening = Evening("timed", "slow", "--clock", "1s", "--startup", "10s")
     for verdict in evening.finish():
