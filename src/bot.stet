@@ -75,7 +75,17 @@ pub fn Bot.send(self, request: Str) { _ = Net.write_some(@input, request) }
 
 // Appends the output that comes within `wait`. Returns how the bot died, once none is left.
 pub fn Bot.listen(edit self, wait: Duration, edit output: List<u8>) -> Fault? {
-  // This is asked before the read, or a move that's followed at once by an exit could be missed.
+  // It's only reported dead after a read that followed its end, or a move that's followed at once
+  // by an exit could be missed.
+  claim if result is not none {
+    Exec.has_ended returned true
+      and after Exec.has_ended returned _ { Net.read_some called }
+      and not any Net.read_some returned outcome { outcome is :ok(count) and count > 0 }
+  }
+
+  // Even with no wait, it asks the pipe for a whole turn's output.
+  claim any Net.read_some(pipe, _, limit) returned _ { pipe == old @output and limit >= 4096 }
+
   had_ended = Exec.has_ended(@child)
   if Net.read_some(@output, edit output, protocol.max_turn_bytes) is :ok(count) and count > 0 {
     return none

@@ -32,6 +32,12 @@ pub fn Seats.new(
 
 pub Seats is Bots {
   fn wake(edit self, side: Side, request: Str) -> Bots.wake {
+    // A harmed bot is never thawed, and nothing that was orphaned runs beside a new one.
+    claim before Bot.thaw(_) { last Bot.was_harmed returned false }
+    claim before Bot.launch(_) {
+      Seat.vacate returned _ and after Seat.vacate returned _ { Orphans.kill_all returned _ }
+    }
+
     edit seat = @seats[Int(side)]
     if edit seat.bot is some(frozen) {
       was_harmed = frozen.was_harmed() catch e {
@@ -93,6 +99,11 @@ pub Seats is Bots {
   }
 
   fn freeze(edit self, side: Side) -> Bots.freeze {
+    // Helpers that it has orphaned can't be frozen with it, so they have to be gone.
+    claim if result is :frozen {
+      last Bot.freeze returned none and after Bot.freeze returned _ { Orphans.kill_all returned _ }
+    }
+
     edit awake = @seats[Int(side)].bot else panic("a bot is woken before it's frozen")
     refusal = awake.freeze() catch e {
       return if e.reason is :canceled { :canceled } else { :broken("can't freeze a bot: {e}") }

@@ -4,7 +4,7 @@ import re
 import sys
 from pathlib import Path
 
-from club import Evening, expect_equal, write_bot
+from club import Evening, expect_equal, write_bot, write_python_bot
 
 # Each helper keeps adding to a file of its own in beats/.
 Path("beats").mkdir()
@@ -55,7 +55,13 @@ assert sum(float(time) for name, time in charges if name == "quick") < 0.5, char
 assert sum(float(time) for name, time in charges if name == "slow") > 1.5, charges
 
 write_bot("crowd", "for _ in $(seq 500); do sleep 100 & done; play")
-expect_equal(
-    Evening("crowd", "quick", "--clock", "20s").finish(),
-    ["quick wins by forfeit, as crowd had over 500 processes and threads"] * 2,
-)
+write_python_bot("weaver", """
+import threading
+for _ in range(500): threading.Thread(target=time.sleep, args=[100]).start()
+play()
+""")
+for name in ["crowd", "weaver"]:
+    expect_equal(
+        Evening(name, "quick", "--clock", "20s").finish(),
+        [f"quick wins by forfeit, as {name} had over 500 processes and threads"] * 2,
+    )

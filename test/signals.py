@@ -112,3 +112,11 @@ for fault, reason in [("answer(0, 0)", "played illegally"), ("pass", "ran out of
     for verdict in evening.finish():
         assert verdict.startswith(f"slow wins by forfeit, as timed {reason}"), verdict
     assert "launched again" not in evening.replay(1) + evening.replay(2)
+
+# A signal that it had waiting before it was frozen doesn't earn it a fresh start.
+write_python_bot("victim", """
+signal.pthread_sigmask(signal.SIG_BLOCK, [signal.SIGTERM])
+os.kill(os.getpid(), signal.SIGTERM)
+play()
+""")
+expect_no_gain(":", False)
