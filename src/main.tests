@@ -41,6 +41,17 @@ test "the tournament carries on after a forfeit, and saves its results" {
   })
 }
 
+test "a bot has the clock and startup time that the organizer chose" {
+  with_bots(() => {
+    process = start_command("slow quitter --clock 3s --increment 7s --startup 2s")
+    wait(4.9s)
+    expect read_file("results/game-001.txt") is none
+    expect process.wait_for_exit(1s) == 0
+    clocks = "Clocks: 3s each, 7s more for each move, and 2s free to start up."
+    expect read_file("results/game-001.txt")?.contains(clocks) == true
+  })
+}
+
 test "an interrupted game is saved, but doesn't count" {
   with_bots(() => {
     process = start_command("quitter slow")

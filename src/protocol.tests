@@ -5,6 +5,8 @@ test "a request shows the board from the mover's side" {
   expect request(game) == "turn 1 10000 4 4 4 4 4 4 0 4 4 4 4 4 4 0\n"
   game.rule(Reply { answer: :move(4), waited: 1s })
   expect request(game) == "turn 2 10000 5 4 4 4 4 4 0 4 4 4 0 5 5 1\n"
+  game.rule(Reply { answer: :move(6), waited: 2.5s })
+  expect request(game) == "turn 3 9000 5 5 5 0 5 5 1 5 4 4 4 4 0 1\n"
 }
 
 fn answer_to_turn_7(output: Str, has_ended: Bool) -> Answer? {

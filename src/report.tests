@@ -56,7 +56,22 @@ test "a bot's last words can't forge a line of the replay" {
   expect text.contains("ended with:\n   | oops\u{fffd}\n   | Result: ann wins\n\nResult: bo wins")
 }
 
+test "a relaunch is noted before its turn, even if that turn is forfeited" {
+  var game = game_after([1])
+  game.note_relaunch()
+  game.rule(Reply { answer: each(:move(1), :fault(:flooded)), waited: 0s })
+  note = "bo was killed or signaled while frozen, which isn't its fault, so it's launched again.\n"
+  text = replay(heading, game)
+  expect text.contains("\n{note}2. bo ") and text.count("launched again") == 1
+}
+
+test "a drawn game says so" {
+  game = game_after([2, 2, 1, 1, 4, 4, 2, 2, 6, 4, 5, 3, 6, 1])
+  expect summary(heading, game) == "Game 4, ann v bo: drawn 24-24"
+}
+
 test reason {
+  :would_not_freeze     => "couldn't be frozen"
   :killed(11)           => "died (SIGSEGV)"
   :killed(32)           => "died (signal 32)"
   :bad_answer("move x") => "played illegally (\"move x\" isn't a move for this turn)"
