@@ -174,15 +174,8 @@ pub proof fn plain_answer_is_read(turn: Int, pit: Pit, answer: Answer?) {
   line = "move " + number + " " + digit
   output = line + "\n"
   prove every c in number { c is '0'..='9' }
-  prove every c in digit { c is '0'..='9' }
   prove digit.size == 1 and 1 <= number.size <= 20
-  prove (" " + digit).word_list() == [digit]
   tail = " " + number + " " + digit
-  prove tail.word_start(0) == 1
-  prove tail[1 + number.size] == ' '
-  prove tail.word_end(2) == 1 + number.size
-  prove tail[1..1 + number.size] == number and tail[1 + number.size..] == " " + digit
-  prove tail.word_list() == [number, digit]
   prove line.word_start(0) == 0 and line.word_end(1) == 4
   prove line[0..4] == "move" and line[4..] == tail
   prove line.word_list().size == 3

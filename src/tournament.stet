@@ -22,14 +22,9 @@ pub fn schedule(bots: Size) -> List<Pairing> {
   var pairings = List<Pairing>()
   for round in 1..bots {
     invariant every pairing in pairings { pairing.south < bots and pairing.north < bots }
-    invariant every a in 0..bots {
-      every b in 0..bots {
-        pairings_of(pairings, a, b) == if 0 < round_of(a, b, bots) < round { 1 } else { 0 }
-      }
-    }
 
     for south in 0..bots {
-      invariant every pairing in pairings { pairing.south < bots and pairing.north < bots }
+      // The earlier rounds are complete, and so is this one for the bots before `south`.
       invariant every a in 0..bots {
         every b in 0..bots {
           pairings_of(pairings, a, b)
