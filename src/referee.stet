@@ -169,13 +169,11 @@ fn wait_for_answer(
   claim if succeeds {
     output = old inbox.unread + heard()
     has_died = last Bots.listen returned :died(_)
+    is_silent = protocol.is_reading_of(none, output, turn, has_died)
     match result.0 {
-      :fault(:out_of_time) => protocol.is_reading_of(none, output, turn, false) and not has_died
-      :fault(fault) if fault is :exited(_) | :killed(_) => protocol.is_reading_of(
-        none, output, turn, true,
-      )
-        and last Bots.listen returned :died(cause)
-        and cause == fault
+      :fault(:out_of_time) => is_silent and not has_died
+      :fault(fault) if fault is :exited(_) | :killed(_) =>
+        is_silent and last Bots.listen returned :died(cause) and cause == fault
       answer => protocol.is_reading_of(answer, output, turn, has_died)
     }
   }
@@ -185,8 +183,7 @@ fn wait_for_answer(
     result.1 == allowance and looked_at_the_end()
   }
 
-  // The time is what the clock showed while the referee was listening, less any that it was held
-  // up.
+  // The time is what the clock showed while the referee was listening, less pauses and hold-ups.
   claim if succeeds { result.1.micros() == min(micros_owed(), allowance.micros()) }
   claim if succeeds { result.1.micros() <= micros_listening() }
   claim before Bots.listen(bot, wait) { bot == side and 0s <= wait <= 20ms }
