@@ -42,8 +42,8 @@ The game is Kalah, with six pits a side and four seeds in each. South moves firs
 - **Forfeits.** A bot is only judged on its own turn. It forfeits if it runs out of time, floods its
   output, answers illegally, exits without answering or can't be launched. It also forfeits if it
   can't be frozen afterward, or has over 500 processes and threads by then.
-- **Foul play.** A bot that's killed while frozen doesn't forfeit. It's launched again, with its
-  clock as it was, and the replay says so.
+- **Foul play.** A bot that's killed while frozen, or dies of any signal that came then, doesn't
+  forfeit. It's launched again, with its clock as it was, and the replay says so.
 - **Standings.** Every pair plays twice, once from each side. A win is 2 points and a draw is 1.
   Equal points share a rank.
 
@@ -68,20 +68,48 @@ stall, flood, play illegally, crash, and start a helper that tries to get away.
 
 ## What's proved, and what's tested
 
-Proved, for every position and every reply:
+### Proved
 
-- A move leaves every pit and both stores as the house rules say, with the right extra turn and the
-  right end of the game. The board always has 48 seeds.
-- A game that's over on the board goes to the fuller store or is drawn, and is never a forfeit.
-- Given a bot's answer and how long it took, a legal move in time is played, and anything else
-  forfeits. That ruling never forfeits the waiting side or touches its clock, and charges the mover
-  exactly that time, less any free startup.
-- When the referee finds an answer, the time that it reports is within the bot's allowance.
+- **Moves.** The game starts as the house rules say, and a move leaves every pit and both stores as
+  they say, with the right extra turn and the right end. The board always has 48 seeds. A game
+  that's over on the board goes to the fuller store or is drawn, and is never a forfeit.
+- **Rulings.** Given a bot's answer and how long it took, a legal move in time is played, and
+  anything else forfeits for the right reason. That never touches the waiting side's clock, and a
+  move costs exactly its time, less any free startup.
+- **The record.** Each turn has the right pit and seeds for a capture, seeds swept to each side, and
+  time charged and left. A later ruling doesn't change it.
+- **Answers.** The first finished `move` line within 4096 bytes is the answer, and nothing that's
+  printed after it can change that. It's a move just when it has the turn's number and a pit.
+- **Time.** A bot only runs out of time once it has had all of it, and one more look has found no
+  answer in its output. Its time is never more than the clock showed while the referee was listening
+  to it, not counting pauses. It's only reported dead after a read that followed its end.
+- **Turns.** A bot is only woken once its opponent is reported frozen, or has yet to be launched.
+  Only the bot that was woken last can forfeit. One that's reported harmed gets a second try at a
+  turn that it would have forfeited, and nobody else does.
+- **Signals.** Given the signals that reached a frozen process, none that could end it is judged
+  harmless, and one from a timer that it handles isn't judged fatal.
+- **The tournament.** The schedule has each pair once from each side, and no other game. Given the
+  results, each bot has one row, with the right wins, draws, losses, forfeits, points and rank, and
+  the rows are in order.
 
-Only tested: reading answers from the pipe, measuring the time, the schedule, the standings, the
-text of replays, and all the launching, freezing and killing. The scripts in test/ do that with real
-processes and signals, and check each replay of the samples against a separate Kalah. They need
-Python 3.
+The proofs are about calls that return. They don't rule out a panic or a hang, and they take the
+system's word for what a pipe held and what time it was.
 
-Checked at run time: before a bot is woken, /proc has to show that all its opponent's processes have
-stopped.
+### Only tested
+
+- Launching, freezing, thawing and killing real processes, and so that no bot is left at the end.
+- Finding a bot's helpers, reading their signals from /proc, and noticing that one has died. The
+  tests send each of the 64 signals to a frozen bot, its helper and its parent.
+- Passing a bot's bytes from its pipe to the reading of its answer, and keeping them between turns.
+- Taking the options, and handing the scheduled bots to each game and its result to the standings.
+- All the text: requests, replays, the quote of a bad answer and the table of standings. The tests
+  check each move, clock and standing of the samples' tournament against a separate Kalah.
+
+The scripts in test/ use real processes and signals, and need Python 3 and Bash.
+
+### Checked at run time
+
+- Before a bot is woken, /proc has to show that all its opponent's processes have stopped, are held
+  in the kernel with a stop on its way, or are dying.
+- The code that handles processes can only report a death as an exit or a signal, and a failed
+  freeze as a refusal to stop or too many helpers.
