@@ -19,7 +19,7 @@ FATAL = EVERY_SIGNAL - {SIGCHLD, SIGCONT, SIGSTOP, SIGTSTP, SIGTTIN, SIGTTOU, SI
 
 def expect_no_gain(attack, is_relaunched, turn=6):
     """The attack comes on turn 5, which is North's, so only in the first game."""
-    write_bot("killer", f'while ask; do [ "$turn" = 5 ] && {attack}; answer; done')
+    write_bot("killer", f'while ask; do [ "$turn" != 5 ] || {attack} || exit; answer; done')
     evening = Evening("victim", "killer")
     verdicts = evening.finish()
     relaunches = re.findall(r"(\w+) was killed.*\n(\d+)", evening.replay(1) + evening.replay(2))
@@ -27,7 +27,12 @@ def expect_no_gain(attack, is_relaunched, turn=6):
     expect_equal((attack, relaunches), (attack, [("victim", str(turn))] * is_relaunched))
 
 
-write_bot("victim", "sleep 100 & echo $$ > bot; echo $! > helper; echo $PPID > watcher; play")
+write_bot("victim", """
+sleep 100 &
+until read -r name < /proc/$!/comm && [ "$name" = sleep ]; do :; done
+echo $$ > bot; echo $! > helper; echo $PPID > watcher
+play
+""")
 for target, harmful in [
     ("bot", FATAL),
     ("helper", FATAL - {SIGINT, SIGQUIT}),  # A shell has its background jobs ignore these.
@@ -76,10 +81,7 @@ for number in [SIGALRM, SIGWINCH, SIGRTMIN]:
 
 # Here it's a helper that dies of it, and its bot then plays illegally.
 write_bot("victim", """
-exec 3<&0
-(trap 'exit 1' ALRM; play) <&3 &
-echo $! > helper
-until wait; do :; done
+(trap 'exit 1' ALRM; read -r pid _ < /proc/self/stat; echo $pid > helper; play)
 echo move
 sleep 100
 """)
