@@ -4,7 +4,7 @@ import time
 from pathlib import Path
 from signal import SIGCONT, SIGSTOP, SIGTERM, SIGTSTP
 
-from club import Evening, expect_equal, processes, state, wait_until, write_bot
+from club import Evening, expect_equal, processes, state, wait_until, write_bot, write_python_bot
 
 write_bot("plain", "play")
 write_bot("waiter", """
@@ -41,3 +41,23 @@ evening = suspended_by(SIGTSTP)
 evening.process.send_signal(SIGTERM)
 evening.process.send_signal(SIGCONT)
 expect_equal(evening.finish(-SIGTERM), ["unfinished, so it doesn't count"])
+
+# This bot sets itself a time limit for each move, which runs out during the pause.
+write_python_bot("watchful", """
+while True:
+    request = ask()
+    signal.alarm(2)
+    if not os.path.exists("pondering"):
+        open("pondering", "w").close()
+        while not os.path.exists("resumed"): time.sleep(0.01)
+    signal.alarm(0)
+    answer(*request)
+""")
+evening = Evening("plain", "watchful")
+wait_until(Path("pondering").exists)
+evening.process.send_signal(SIGTSTP)
+wait_until(lambda: state(evening.process.pid) == "T")
+time.sleep(2.5)
+Path("resumed").touch()
+evening.process.send_signal(SIGCONT)
+expect_equal(evening.finish(), ["watchful wins 36-12", "plain wins 36-12"])
