@@ -4,9 +4,13 @@ import exec
 import io
 import printf
 import sockets
+import ./bot { Bot }
 import ./evening { Entrant, Evening }
 import ./game { TimeControl }
 import ./seats { Organizer }
+
+// Whatever a bot was frozen for, it's only thawed if no harm has come to it meanwhile.
+claim before Bot.thaw(_) { last Bot.was_harmed returned false }
 
 // Runs a mancala round robin between bots.
 data Options {

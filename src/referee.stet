@@ -74,9 +74,10 @@ fn take_turn(edit game: Game, edit inbox: Inbox) {
   claim before Game.rule(_, ruled_on) { last ask returned reply and reply == ruled_on }
   claim if succeeds { Game.rule.calls.size == 1 }
 
-  // A bot only forfeits if it's unharmed, or has had a second try.
+  // A bot only forfeits if it's found unharmed after its last try.
   claim if game.outcome is some(:forfeited(_, _)) {
-    last Bots.check(old game.board.to_move) returned :unharmed or ask.calls.size == 2
+    last Bots.check(old game.board.to_move) returned :unharmed
+      and after ask returned _ { Bots.check called }
   }
 
   // A good move always stands, and only harm earns a second try.

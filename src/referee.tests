@@ -136,6 +136,13 @@ test "a bot that's been launched again is judged as usual" {
   expect game_of([:answer, :succumb, :exit, :exit], []).outcome == :forfeited(:south, :exited(0))
 }
 
+test "a bot is excused each time that a pause harms it, however often in a turn" {
+  var steps: List<Step> = [:answer]
+  for _ in 0..each(1..4) { steps.extend([:think(50ms), :pause, :succumb, :exit]) }
+  game = game_of(steps, [])
+  expect game.board.is_over() and game.clock(:south) == 1s
+}
+
 test "when both misbehave, the one whose turn comes first forfeits" {
   expect game_of([:answer, :exit], [:think(1h)]).outcome == :forfeited(:north, :out_of_time)
 }
