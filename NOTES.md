@@ -37,6 +37,8 @@
   or blocks one that its own timers and files can raise: SIGALRM, SIGVTALRM, SIGPROF, SIGIO, SIGURG,
   SIGWINCH or a real-time signal. If that process dies later in the game, the bot is launched again,
   and a turn that it would have forfeited starts over at no charge.
+- A pause freezes the thinking bot, so the same goes for a signal that comes then, such as its own
+  alarm. Its turn starts over at no charge, unless it had already answered.
 - Thawing continues all of a bot's helpers, even one that the bot had stopped itself.
 - A bot has about 5 s to come to a stop, which isn't charged to anyone.
 - A bot that kills its parent process forfeits. So does one that stops it during the launch, after

@@ -84,8 +84,8 @@ stall, flood, play illegally, crash, and start a helper that tries to get away.
   answer in its output. Its time is never more than the clock showed while the referee was listening
   to it, not counting pauses. It's only reported dead after a read that followed its end.
 - **Turns.** A bot is only woken once its opponent is reported frozen, or has yet to be launched.
-  Only the bot that was woken last can forfeit. One that's reported harmed gets a second try at a
-  turn that it would have forfeited, and nobody else does.
+  Only the bot that was woken last can forfeit. One that's reported harmed is never thawed, and gets
+  another try at a turn that it would have forfeited. Nobody else does.
 - **Signals.** Given the signals that reached a frozen process, none that could end it is judged
   harmless, and one from a timer that it handles isn't judged fatal.
 - **The tournament.** The schedule has each pair once from each side, and no other game. Given the

@@ -166,7 +166,9 @@ pub fn Bot.thaw(edit self) {
 }
 
 // SIGKILL works on a frozen process too, so a bot never runs again after its last turn.
+pub fn Bot.start_killing(self) { _ = Exec.signal(@child, :kill, true) }
+
 pub fn Bot.kill(take self) {
-  _ = Exec.signal(@child, :kill, true)
+  @start_killing()
   _ = tasks.uncanceled(5s, () => exec.wait_for_end(@child))
 }

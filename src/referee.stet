@@ -17,8 +17,8 @@ pub port Bots {
     -> output(List<u8>) | died(Fault) | paused | broken(Text)
     guarded claim if result is :died(fault) { fault is :exited(_) | :killed(_) }
 
-  // Says whether a process of the bot's has died since it was woken to a signal that came while it
-  // was frozen. If so, the next `wake` launches it again.
+  // Says whether the bot has lost a process to a signal that came while it was frozen, between its
+  // turns or for a pause. If so, the next `wake` launches it again.
   check(side: Side) within forever -> unharmed | harmed | broken(Text)
 
   // Returns :frozen once neither the bot nor any of its helpers can run.
@@ -80,19 +80,23 @@ fn take_turn(edit game: Game, edit inbox: Inbox) {
       and after ask returned _ { Bots.check called }
   }
 
-  // A good move always stands, and only harm earns a second try.
+  // A good move always stands, and only harm earns another try.
   claim before ask(asked_in, _) {
     ask never called
-      or (ask.calls.size == 1
-        and last Bots.check(old game.board.to_move) returned :harmed
-        and last ask returned first
-        and asked_in.judge(first) is :fault(_))
+      or (last Bots.check(old game.board.to_move) returned :harmed
+        and after ask returned _ { Bots.check called }
+        and last ask returned previous
+        and asked_in.judge(previous) is :fault(_))
   }
 
   var reply = ask(edit game, edit inbox)
 
-  // A fault may be the opponent's doing. A new process has no such excuse, so once is enough.
-  if game.judge(reply) is :fault(_) and was_harmed(game.board.to_move) {
+  // A fault may come of being frozen. A new process only has that excuse after a pause, so it takes
+  // the organizer to keep this going.
+  while game.judge(reply) is :fault(_) and was_harmed(game.board.to_move) {
+    invariant game.differs_only_in_relaunches(old game)
+    invariant last ask returned latest and latest == reply
+
     reply = ask(edit game, edit inbox)
   }
 

@@ -32,8 +32,7 @@ pub fn Seats.new(
 
 pub Seats is Bots {
   fn wake(edit self, side: Side, request: Str) -> Bots.wake {
-    // A harmed bot is never thawed, and nothing that was orphaned runs beside a new one.
-    claim before Bot.thaw(_) { last Bot.was_harmed returned false }
+    // Nothing that was orphaned runs beside a new bot.
     claim before Bot.launch(_) {
       Seat.vacate returned _ and after Seat.vacate returned _ { Orphans.kill_all returned _ }
     }
@@ -121,7 +120,9 @@ fn pause(edit thinker: Bot) {
   _ = thinker.freeze()  // A refusal is only ruled on after a move.
   own_pid = Process.pid()
   if own_pid > 1 { _ = ProcessControl.signal(own_pid, :stop) }  // A container's init can't stop.
-  thinker.thaw()
+
+  // The turn goes on, since its answer may be in the pipe. If not, `check` excuses the death.
+  if thinker.was_harmed() { thinker.start_killing() } else { thinker.thaw() }
 }
 
 pub fn Seats.last_words(edit self, side: Side) -> Text {
