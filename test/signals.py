@@ -98,6 +98,14 @@ while True:
 """)
 expect_no_gain("kill -ALRM $(cat bot)", True, turn=8)
 
+# A bot that's continued gets the signal at once, and may still be tidying up when its turn comes.
+write_python_bot("victim", """
+with open("bot", "w") as file: print(os.getpid(), file=file)
+try: play()
+finally: time.sleep(0.5)
+""")
+expect_no_gain("(kill -INT $(cat bot) && kill -CONT $(cat bot) && sleep 0.05)", True)
+
 # A bot's own timer goes off while it's frozen. That's only a reason to launch it again if it would
 # die of it.
 TIMER = "signal.setitimer(signal.ITIMER_REAL, 0.02, 0.02)\n"
