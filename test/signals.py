@@ -106,6 +106,19 @@ finally: time.sleep(0.5)
 """)
 expect_no_gain("(kill -INT $(cat bot) && kill -CONT $(cat bot) && sleep 0.05)", True)
 
+# Whatever a signal makes it do while it's let run isn't held against it, even if it's then stopped
+# again. This one answers illegally.
+write_python_bot("victim", """
+for number in signal.valid_signals() - {signal.SIGKILL, signal.SIGSTOP, signal.SIGCONT}:
+    signal.signal(number, lambda *_: os.write(1, b"move\\n"))
+with open("bot", "w") as file: print(os.getpid(), file=file)
+play()
+""")
+for number in EVERY_SIGNAL:
+    for signals in [f"{number} CONT", f"{number} CONT STOP"]:
+        attack = f"for s in {signals}; do kill -$s $(cat bot); sleep 0.02; done"
+        expect_no_gain(attack, True)
+
 # A bot's own timer goes off while it's frozen. That's only a reason to launch it again if it would
 # die of it.
 TIMER = "signal.setitimer(signal.ITIMER_REAL, 0.02, 0.02)\n"
