@@ -31,8 +31,8 @@
 - A bot that closes its output, stops itself or only writes to standard error runs out of time.
 - When a bot's first process exits, its helpers are killed, so they can't answer for it.
 - If the referee itself is held up, as by SIGSTOP, the thinking bot is charged at most 25 ms for it.
-- A bot is also launched again if a helper was killed while frozen, or if either got any signal that
-  would end it, even from its own timer. It gets its startup time again.
+- A bot is also launched again if a helper was killed while frozen, or if either was continued or
+  got any signal that would end it, even from its own timer. It gets its startup time again.
 - Catching a signal such as SIGTERM doesn't prevent that. But a bot is woken as usual if it catches
   or blocks one that its own timers and files can raise: SIGALRM, SIGVTALRM, SIGPROF, SIGIO, SIGURG,
   SIGWINCH or a real-time signal. If that process dies later in the game, the bot is launched again,

@@ -42,8 +42,8 @@ The game is Kalah, with six pits a side and four seeds in each. South moves firs
 - **Forfeits.** A bot is only judged on its own turn. It forfeits if it runs out of time, floods its
   output, answers illegally, exits without answering or can't be launched. It also forfeits if it
   can't be frozen afterward, or has over 500 processes and threads by then.
-- **Foul play.** A bot that's killed while frozen, or dies of any signal that came then, doesn't
-  forfeit. It's launched again, with its clock as it was, and the replay says so.
+- **Foul play.** A bot that's killed or continued while frozen, or dies of any signal that came
+  then, doesn't forfeit. It's launched again, with its clock as it was, and the replay says so.
 - **Standings.** Every pair plays twice, once from each side. A win is 2 points and a draw is 1.
   Equal points share a rank.
 

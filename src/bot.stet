@@ -151,7 +151,7 @@ pub fn Bot.freeze(edit self) -> Fault? {
   none
 }
 
-// Whether it has lost a process, or is about to, by what was done to it while it was frozen.
+// Whether it has lost a process, or may be about to, by what was done to it while it was frozen.
 pub fn Bot.was_harmed(edit self) -> Bool {
   if @at_risk.any((_, member) => member.has_died()) { return true }
   family = @frozen else return false

@@ -42,7 +42,7 @@ pub fn freeze(bot: exec.Child) -> Freezing {
         is_settled = false
       }
 
-      send(member, :stop)
+      send(member, :stop)  // If it has stopped already, this is the seal that `inspect` looks for.
     }
 
     if is_settled { return :frozen(Family.of(members)) }
@@ -64,13 +64,17 @@ fn Family.of(take members: List<Entry>) -> Family {
 // `:can_wake` lists those that have a signal waiting which they may or may not survive.
 pub type Inspection = harmed | can_wake(at_risk: List<Entry>)
 
-// Looks for any that was killed while it was frozen, or will be by a signal that came meanwhile.
-// A frozen bot can't have done that, so it was the opponent, say, or the kernel's need for memory.
+// Looks for any that was killed or continued while it was frozen, or will die of a signal that came
+// meanwhile. A frozen bot can't have done that, so it was the opponent, say, or the kernel's need
+// for memory.
 pub fn Family.inspect(self) -> Inspection {
   var at_risk = List<Entry>()
   for member in @members {
     frozen = @when_frozen.get(member.pid) else continue
     now = member.signal_state() else return :harmed
+
+    // One that has run may have handled any signal. A held one uses up its SIGSTOP when it stops.
+    if member.state is :stopped and signals.is_seal_broken(frozen, now) { return :harmed }
     match signals.condition(frozen, now) {
       :untouched => {}
       :at_risk => at_risk.push(member)

@@ -35,6 +35,20 @@ test "a helper that's held in the kernel counts as frozen, once it has been sign
   expect signaled_pids() == Set.of([30, unix.first_child_pid])
 }
 
+fn set_pending(pid: Int, mask: Str) {
+  Fs.files["/proc/{pid}/status"] =
+    "\nSigPnd:\t0\nShdPnd:\t{mask}\nSigBlk:\t0\nSigCgt:\t0\n".into_bytes()
+}
+
+test "a helper that loses its SIGSTOP has been continued, unless it had yet to stop" {
+  state = each("T", "D")
+  set_pending(30, "40000")
+  :frozen(family) = freeze_with("T", state) else panic("nothing is running")
+  expect family.inspect() is :can_wake(_)
+  set_pending(30, "0")
+  expect (family.inspect() is :harmed) == (state == "T")
+}
+
 test "a helper that keeps running forfeits the game" {
   expect freeze_with("T", "R") is :refused(_, :would_not_freeze)
 }

@@ -28,6 +28,14 @@ table kind_of(signal: Signal) -> Kind {
   else                           => :hostile
 }
 
+const sigstop = 19
+
+// A SIGSTOP that's sent to a process that has already stopped works as a seal. It stays pending
+// until a SIGCONT discards it.
+pub fn is_seal_broken(frozen: SignalState, now: SignalState) -> Bool {
+  frozen.pending.has(sigstop) and not now.pending.has(sigstop)
+}
+
 // A process that's `:at_risk` can be woken, but isn't to blame if it then dies.
 pub type Condition = untouched | at_risk | harmed
 

@@ -5,8 +5,8 @@ import re
 import resource
 from pathlib import Path
 from signal import (
-    SIGALRM, SIGCHLD, SIGCONT, SIGINT, SIGKILL, SIGQUIT, SIGRTMIN, SIGSTOP, SIGTERM, SIGTSTP,
-    SIGTTIN, SIGTTOU, SIGURG, SIGVTALRM, SIGWINCH, SIGXCPU,
+    SIGALRM, SIGCHLD, SIGINT, SIGKILL, SIGQUIT, SIGRTMIN, SIGSTOP, SIGTERM, SIGTSTP, SIGTTIN,
+    SIGTTOU, SIGURG, SIGVTALRM, SIGWINCH, SIGXCPU,
 )
 
 from club import Evening, expect_equal, write_bot, write_python_bot
@@ -14,7 +14,7 @@ from club import Evening, expect_equal, write_bot, write_python_bot
 resource.setrlimit(resource.RLIMIT_CORE, (0, 0))
 
 EVERY_SIGNAL = set(range(1, 65))
-FATAL = EVERY_SIGNAL - {SIGCHLD, SIGCONT, SIGSTOP, SIGTSTP, SIGTTIN, SIGTTOU, SIGURG, SIGWINCH}
+HARMFUL = EVERY_SIGNAL - {SIGCHLD, SIGSTOP, SIGTSTP, SIGTTIN, SIGTTOU, SIGURG, SIGWINCH}
 
 
 def expect_no_gain(attack, is_relaunched, turn=6):
@@ -34,8 +34,8 @@ echo $$ > bot; echo $! > helper; echo $PPID > watcher
 play
 """)
 for target, harmful in [
-    ("bot", FATAL),
-    ("helper", FATAL - {SIGINT, SIGQUIT}),  # A shell has its background jobs ignore these.
+    ("bot", HARMFUL),
+    ("helper", HARMFUL - {SIGINT, SIGQUIT}),  # A shell has its background jobs ignore these.
     ("watcher", {SIGKILL}),
 ]:
     for number in EVERY_SIGNAL:
