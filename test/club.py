@@ -1,5 +1,6 @@
 """Helpers for the scripts in this folder, which run the built referee on real processes."""
 import os
+import re
 import signal
 import subprocess
 import sys
@@ -108,3 +109,13 @@ class Evening:
 
 def expect_equal(actual, expected):
     assert actual == expected, f"\n  actual: {actual}\nexpected: {expected}"
+
+
+def expect_no_gain(attack, is_relaunched, turn=6):
+    """Attacks `victim` on turn 5, which is North's, so only in the first game."""
+    write_bot("killer", f'while ask; do [ "$turn" != 5 ] || {attack} || exit; answer; done')
+    evening = Evening("victim", "killer")
+    verdicts = evening.finish()
+    relaunches = re.findall(r"(\w+) was killed.*\n(\d+)", evening.replay(1) + evening.replay(2))
+    expect_equal((attack, verdicts), (attack, ["killer wins 36-12", "victim wins 36-12"]))
+    expect_equal((attack, relaunches), (attack, [("victim", str(turn))] * is_relaunched))

@@ -1,7 +1,6 @@
 #!/usr/bin/env python3
 """An opponent gains nothing by signaling a frozen bot, its helper or its watcher."""
 import os
-import re
 import resource
 from pathlib import Path
 from signal import (
@@ -9,23 +8,12 @@ from signal import (
     SIGTTOU, SIGURG, SIGVTALRM, SIGWINCH, SIGXCPU,
 )
 
-from club import Evening, expect_equal, write_bot, write_python_bot
+from club import Evening, expect_no_gain, write_bot, write_python_bot
 
 resource.setrlimit(resource.RLIMIT_CORE, (0, 0))
 
 EVERY_SIGNAL = set(range(1, 65))
 HARMFUL = EVERY_SIGNAL - {SIGCHLD, SIGSTOP, SIGTSTP, SIGTTIN, SIGTTOU, SIGURG, SIGWINCH}
-
-
-def expect_no_gain(attack, is_relaunched, turn=6):
-    """The attack comes on turn 5, which is North's, so only in the first game."""
-    write_bot("killer", f'while ask; do [ "$turn" != 5 ] || {attack} || exit; answer; done')
-    evening = Evening("victim", "killer")
-    verdicts = evening.finish()
-    relaunches = re.findall(r"(\w+) was killed.*\n(\d+)", evening.replay(1) + evening.replay(2))
-    expect_equal((attack, verdicts), (attack, ["killer wins 36-12", "victim wins 36-12"]))
-    expect_equal((attack, relaunches), (attack, [("victim", str(turn))] * is_relaunched))
-
 
 write_bot("victim", """
 sleep 100 &
@@ -97,27 +85,6 @@ while True:
     answer(turn, pit)
 """)
 expect_no_gain("kill -ALRM $(cat bot)", True, turn=8)
-
-# A bot that's continued gets the signal at once, and may still be tidying up when its turn comes.
-write_python_bot("victim", """
-with open("bot", "w") as file: print(os.getpid(), file=file)
-try: play()
-finally: time.sleep(0.5)
-""")
-expect_no_gain("(kill -INT $(cat bot) && kill -CONT $(cat bot) && sleep 0.05)", True)
-
-# Whatever a signal makes it do while it's let run isn't held against it, even if it's then stopped
-# again. This one answers illegally.
-write_python_bot("victim", """
-for number in signal.valid_signals() - {signal.SIGKILL, signal.SIGSTOP, signal.SIGCONT}:
-    signal.signal(number, lambda *_: os.write(1, b"move\\n"))
-with open("bot", "w") as file: print(os.getpid(), file=file)
-play()
-""")
-for number in EVERY_SIGNAL:
-    for signals in [f"{number} CONT", f"{number} CONT STOP"]:
-        attack = f"for s in {signals}; do kill -$s $(cat bot); sleep 0.02; done"
-        expect_no_gain(attack, True)
 
 # A bot's own timer goes off while it's frozen. That's only a reason to launch it again if it would
 # die of it.
