@@ -30,6 +30,14 @@ for ending in [
     for _ in range(10):
         expect_equal(verdicts(WINNER + ending), ["odd wins 26-22", "odd wins 36-12"])
 
+# A bot's output may go through a helper, such as this logger, and so come just after its exit.
+LOGGER = """
+rm -f output; mkfifo output
+while read -r line; do echo "$(date) $line" >> log; echo "$line"; done < output &
+exec > output
+"""
+expect_equal(verdicts(LOGGER + WINNER + 'echo "move $turn 4"')[0], "odd wins 26-22")
+
 
 def expect_forfeits(code, reason, *options):
     expect_equal(verdicts(code, *options), [f"plain wins by forfeit, as odd {reason}"] * 2)
