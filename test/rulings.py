@@ -21,22 +21,27 @@ ask
 [ "$turn" = 1 ] || { answer; play; }
 for pit in 1 2 4 3 5 6; do echo "move $turn $pit"; ask; done
 """
-for ending in [
+ENDINGS = [
     'echo "move $turn 4"',
     'printf "move $turn 4"; exit 1',
     'echo "move $turn 4"; kill -KILL $$',
     'echo "move $turn 4"; exec yes',
-]:
+]
+for ending in ENDINGS:
     for _ in range(10):
         expect_equal(verdicts(WINNER + ending), ["odd wins 26-22", "odd wins 36-12"])
 
-# A bot's output may go through a helper, such as this logger, and so come just after its exit.
-LOGGER = """
-rm -f output; mkfifo output
-while read -r line; do echo "$(date) $line" >> log; echo "$line"; done < output &
-exec > output
-"""
-expect_equal(verdicts(LOGGER + WINNER + 'echo "move $turn 4"')[0], "odd wins 26-22")
+# A bot's output may go through helpers, such as a logger, and so come just after its exit.
+write_bot("logger", """
+while read -r line || [ "$line" ]; do echo "$(date) $line" >> log; echo "$line"; done
+""")
+for helpers in ["./logger", "cat", "setsid ./logger", "(cat | ./logger | cat)", "(cat; sleep 100)"]:
+    redirect = f"rm -f output; mkfifo output; {helpers} < output & exec > output"
+    for ending in ENDINGS:
+        expect_equal(
+            (helpers, ending, verdicts(redirect + WINNER + ending)),
+            (helpers, ending, ["odd wins 26-22", "odd wins 36-12"]),
+        )
 
 
 def expect_forfeits(code, reason, *options):
