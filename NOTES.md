@@ -29,7 +29,8 @@
 - A last line with no newline counts as an answer once the bot has exited.
 - An answer that's in the pipe when the clock runs out counts.
 - A bot that closes its output, stops itself or only writes to standard error runs out of time.
-- When a bot's first process exits, its helpers are killed, so they can't answer for it.
+- When a bot's first process exits, its helpers have 250 ms to pass on its answer, and are then
+  killed. It only counts as having exited once they've gone, and its clock runs until then.
 - If the referee itself is held up, as by SIGSTOP, the thinking bot is charged at most 25 ms for it.
 - A bot is also launched again if a helper was killed while frozen, or if either was continued or
   got any signal that would end it, even from its own timer. It gets its startup time again.

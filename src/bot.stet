@@ -28,12 +28,15 @@ const max_error_bytes = 2000
 // What a pipe holds, unless it has been resized.
 const pipe_bytes = 65536
 
+// How long helpers may outlive a bot that exits. Its last move may be passing through one of them.
+const helpers_grace = 250ms
+
 pub type LaunchError = bots_fault(why: Text) | referees_fault(system.FsError)
 
 pub fn Bot.launch(command: exec.Command) -> Bot {
   // A tree is a process group with a watcher. That kills all the bot's descendants when the bot
   // exits or the referee does, even if the referee gets SIGKILL.
-  options = exec.Start { input: :pipe, output: :pipe, error: :pipe, group: :tree(0s) }
+  options = exec.Start { input: :pipe, output: :pipe, error: :pipe, group: :tree(helpers_grace) }
   FileInfo.forget_causes()
   child = match exec.start(command, options) {
     :started(started) => started
