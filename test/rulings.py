@@ -43,6 +43,11 @@ for helpers in ["./logger", "cat", "setsid ./logger", "(cat | ./logger | cat)", 
             (helpers, ending, ["odd wins 26-22", "odd wins 36-12"]),
         )
 
+# It's the bot's parent that reports an exit, and an opponent can stop that.
+write_bot("meddler", 'while ask; do [ "$turn" != 2 ] || kill -STOP $(cat watcher); answer; done')
+write_bot("odd", "echo $PPID > watcher" + WINNER + 'printf "move $turn 4"')
+expect_equal(Evening("odd", "meddler", "--clock", "2s").finish()[0], "odd wins 26-22")
+
 
 def expect_forfeits(code, reason, *options):
     expect_equal(verdicts(code, *options), [f"plain wins by forfeit, as odd {reason}"] * 2)
