@@ -15,11 +15,13 @@ resource.setrlimit(resource.RLIMIT_CORE, (0, 0))
 EVERY_SIGNAL = set(range(1, 65))
 HARMFUL = EVERY_SIGNAL - {SIGCHLD, SIGSTOP, SIGTSTP, SIGTTIN, SIGTTOU, SIGURG, SIGWINCH}
 
+# Its last move as South has no newline, so that only counts if its exit is still noticed.
 write_bot("victim", """
 sleep 100 &
 until read -r name < /proc/$!/comm && [ "$name" = sleep ]; do :; done
 echo $$ > bot; echo $! > helper; echo $PPID > watcher
-play
+while ask && [ "$turn" != 10 ]; do answer; done
+kill -KILL $!; printf %s "$(answer)"
 """)
 for target, harmful in [
     ("bot", HARMFUL),
