@@ -14,8 +14,8 @@ pub const max_threads = 500
 const max_attempts = 500
 
 // The processes that were frozen, with each parent before its children. `when_frozen` has the
-// signals that each one had then, by its pid.
-pub type Family { members: List<Entry>, when_frozen: Map<Int, SignalState> }
+// signals that each one had then, by its pid. `watcher` is the bot's parent, which isn't frozen.
+pub type Family { members: List<Entry>, when_frozen: Map<Int, SignalState>, watcher: Entry? }
 
 // After `:refused`, some of the family may be frozen.
 pub type Freezing = frozen(Family) | exited | refused(Family, Fault)
@@ -25,13 +25,15 @@ pub fn freeze(bot: exec.Child) -> Freezing {
   // This stops the whole group at once. It fails only if the bot has exited.
   _ = Exec.signal(bot, :stop, true)
 
-  var signaled = Set<(Int, Int)>(), members = List<Entry>()
+  var signaled = Set<(Int, Int)>(), members = List<Entry>(), watcher: Entry? = none
   for attempt in 0..max_attempts {
     if Exec.has_ended(bot) { return :exited }
     leader = Exec.pid(bot)
-    members = members_of(leader)
+    table = process_table.snapshot()
+    watcher = watcher_of(leader, table)
+    members = if watcher is some(parent) { live_below(parent, table) } else { [] }
     if members.sum(member => member.threads) > max_threads {
-      return :refused(Family.of(members), :too_many_helpers)
+      return :refused(Family.of(members, watcher), :too_many_helpers)
     }
 
     // A bot that's exiting is waited for, since its helpers are only gone once it has ended.
@@ -45,20 +47,20 @@ pub fn freeze(bot: exec.Child) -> Freezing {
       send(member, :stop)  // If it has stopped already, this is the seal that `inspect` looks for.
     }
 
-    if is_settled { return :frozen(Family.of(members)) }
+    if is_settled { return :frozen(Family.of(members, watcher)) }
     if tasks.sleep(min(attempt * 1ms, 10ms)) is not :woke { fail io.error("/proc", :canceled) }
   }
 
-  :refused(Family.of(members), :would_not_freeze)
+  :refused(Family.of(members, watcher), :would_not_freeze)
 }
 
-fn Family.of(take members: List<Entry>) -> Family {
+fn Family.of(take members: List<Entry>, watcher: Entry?) -> Family {
   var when_frozen = Map<Int, SignalState>()
   for member in members {
     if member.signal_state() is some(state) { when_frozen[member.pid] = state }
   }
 
-  Family { members, when_frozen }
+  Family { members, when_frozen, watcher }
 }
 
 // `:can_wake` lists those that have a signal waiting which they may or may not survive.
@@ -85,20 +87,25 @@ pub fn Family.inspect(self) -> Inspection {
   :can_wake(at_risk)
 }
 
-// Children go first, so that no parent sees one of them stopped.
 pub fn Family.thaw(self) {
+  // If the opponent has stopped the watcher, it wouldn't report the bot's exit.
+  if @watcher is some(parent) { send(parent, :cont) }
+
+  // Children go first, so that no parent sees one of them stopped.
   for member in reverse @members { send(member, :cont) }
 }
 
-// Returns the bot's live processes. They're all below its parent, the tree's watcher, which adopts
-// any that are orphaned.
-fn members_of(leader: Int) -> List<Entry> {
-  table = process_table.snapshot()
-  watcher = table.get(leader)?.parent else return []
+// All the bot's processes are below its parent, the tree's watcher, which adopts any that are
+// orphaned.
+fn watcher_of(leader: Int, table: Map<Int, Entry>) -> Entry? {
+  parent = try table.get(try table.get(leader)?.parent)
 
   // If the watcher was killed, the bot has another parent, whose other children aren't the bot's.
-  if table.get(watcher)?.parent != Process.pid() { return [] }
-  process_table.descendants(table, watcher)
+  if parent.parent == Process.pid() { parent } else { none }
+}
+
+fn live_below(watcher: Entry, table: Map<Int, Entry>) -> List<Entry> {
+  process_table.descendants(table, watcher.pid)
     .map(entry => Entry { ..entry, state: entry.overall_state() })
     .filter(entry => entry.state is not :dead)
 }
