@@ -60,7 +60,13 @@ import threading
 for _ in range(500): threading.Thread(target=time.sleep, args=[100]).start()
 play()
 """)
-for name in ["crowd", "weaver"]:
+write_python_bot("sloven", """
+for _ in range(500):
+    pid = os.fork() or os._exit(0)
+    os.waitid(os.P_PID, pid, os.WEXITED | os.WNOWAIT)  # This leaves it a zombie.
+play()
+""")
+for name in ["crowd", "weaver", "sloven"]:
     expect_equal(
         Evening(name, "quick", "--clock", "20s").finish(),
         [f"quick wins by forfeit, as {name} had over 500 processes and threads"] * 2,
