@@ -71,3 +71,24 @@ for name in ["crowd", "weaver", "sloven"]:
         Evening(name, "quick", "--clock", "20s").finish(),
         [f"quick wins by forfeit, as {name} had over 500 processes and threads"] * 2,
     )
+
+# Whatever holds a pid counts once, so a bot may have 499 of them besides itself.
+HOLDERS = """
+import threading
+def process(): os.fork() or signal.pause()
+def zombie(): os.waitid(os.P_PID, os.fork() or os._exit(0), os.WEXITED | os.WNOWAIT)
+def thread(): threading.Thread(target=time.sleep, args=[100]).start()
+"""
+for count, verdict in [
+    (499, "quick wins 36-12"),
+    (500, "quick wins by forfeit, as hoarder had over 500 processes and threads"),
+]:
+    for processes, zombies in [(count, 0), (0, count), (0, 0), (150, 150)]:
+        write_python_bot("hoarder", HOLDERS + f"""
+for _ in range({processes}): process()
+for _ in range({zombies}): zombie()
+for _ in range({count - processes - zombies}): thread()
+play()
+""")
+        first_game = Evening("hoarder", "quick", "--clock", "20s").finish()[0]
+        expect_equal((processes, zombies, first_game), (processes, zombies, verdict))
