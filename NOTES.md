@@ -41,6 +41,7 @@
 - A pause freezes the thinking bot, so the same goes for a signal that comes then, such as its own
   alarm. Its turn starts over at no charge, unless it had already answered.
 - Thawing continues all of a bot's helpers, even one that the bot had stopped itself.
+- A child that has exited counts toward the 500 processes and threads until its bot waits for it.
 - A bot has about 5 s to come to a stop, which isn't charged to anyone.
 - A bot that kills its parent process forfeits. So does one that stops it during the launch, after
   a wait of 30 s.

@@ -7,7 +7,7 @@ import ./game { Fault }
 import ./process_table { Entry }
 import ./signals { SignalState }
 
-// Frozen processes still use up the machine's pids, and the opponent needs some too.
+// Frozen processes and zombies still use up the machine's pids, and the opponent needs some too.
 pub const max_threads = 500
 
 // A stop takes effect only when the process is next scheduled, so allow a busy machine about 5 s.
@@ -31,8 +31,9 @@ pub fn freeze(bot: exec.Child) -> Freezing {
     leader = Exec.pid(bot)
     table = process_table.snapshot()
     watcher = watcher_of(leader, table)
-    members = if watcher is some(parent) { live_below(parent, table) } else { [] }
-    if members.sum(member => member.threads) > max_threads {
+    all = if watcher is some(parent) { process_table.descendants(table, parent.pid) } else { [] }
+    members = live_ones(all)
+    if all.sum(entry => entry.threads) > max_threads {
       return :refused(Family.of(members, watcher), :too_many_helpers)
     }
 
@@ -104,8 +105,8 @@ fn watcher_of(leader: Int, table: Map<Int, Entry>) -> Entry? {
   if parent.parent == Process.pid() { parent } else { none }
 }
 
-fn live_below(watcher: Entry, table: Map<Int, Entry>) -> List<Entry> {
-  process_table.descendants(table, watcher.pid)
+fn live_ones(entries: [Entry]) -> List<Entry> {
+  entries
     .map(entry => Entry { ..entry, state: entry.overall_state() })
     .filter(entry => entry.state is not :dead)
 }
