@@ -98,3 +98,14 @@ test "a mistake on the command line is refused before any game" {
     expect refusal("slow quitter --out old").contains(`"old" isn't empty`)
   })
 }
+
+test "a second referee can't take a folder that the first has yet to save anything in" {
+  with_bots(() => {
+    first = start_command("slow quitter")
+    wait(1s)
+    second = run_command("quitter slow")
+    expect second.exit_code == 2 and second.stderr.contains("another referee is using")
+    expect first.wait_for_exit(1m) == 0
+    expect read_file("results/game-001.txt")?.starts_with("Game 1, slow v quitter") == true
+  })
+}
