@@ -47,7 +47,7 @@
   a wait of 30 s.
 - Bots inherit the referee's working folder and environment.
 - The referee exits with 2 before any game if a bot's file is missing or isn't executable, two bots
-  have the same name, or the results folder isn't empty.
+  have the same name, or the results folder isn't empty or is in use by another referee.
 - Trouble that's the referee's own, such as a full disk, no free pids or a process that won't die,
   stops the evening with exit code 1. Nobody forfeits for it.
 - SIGTERM, SIGHUP and SIGQUIT end the evening as Ctrl-C does. The referee prints the standings so

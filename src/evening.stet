@@ -17,6 +17,7 @@ pub type Evening {
   entrants: List<Entrant>,
   control: TimeControl,
   folder: Path,
+  lock: io.Lock,  // keeps other referees out of the folder
   results: List<Result> = [],
   summaries: Text = "",
 }
@@ -25,8 +26,9 @@ pub fn Evening.new(
   take entrants: List<Entrant>,
   control: TimeControl,
   take folder: Path,
+  take lock: io.Lock,
 ) -> Evening {
-  Evening { entrants, control, folder }
+  Evening { entrants, control, folder, lock }
 }
 
 // Plays every game, unless the task is canceled first.

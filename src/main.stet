@@ -62,6 +62,12 @@ fn prepare(options: Options) -> Evening {
   entrants = enroll(options.bots)
   folder: Path = options.out?.path() else "results"
   io.make_folders(folder)
+
+  // The folder stays empty until the first game is over.
+  lock = io.lock("{folder}/", 0s) catch io.Error { reason: :busy, .. } {
+    fail error.other("another referee is using {folder.display()}, so choose a folder with --out")
+  }
+
   if not io.list_names(folder).is_empty() {
     fail error.other("{folder.display()} isn't empty, so choose another folder with --out")
   }
@@ -72,7 +78,7 @@ fn prepare(options: Options) -> Evening {
     startup: options.startup,
   }
 
-  Evening.new(entrants, control, folder)
+  Evening.new(entrants, control, folder, lock)
 }
 
 type Keyboard { signals: read sockets.SignalQueue }
