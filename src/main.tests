@@ -72,6 +72,17 @@ test "trouble on the referee's side stops the evening, and forfeits nobody" {
   })
 }
 
+test "a finished game is saved even if its bots can't be cleared away" {
+  with_bots(() => {
+    process = start_command("slow quitter")
+    wait(1s)
+    Exec.adopted.answer_next(:failed(:other))
+    expect process.wait_for_exit(1m) == 1
+    expect read_file("results/game-001.txt")?.contains("slow ran out of time") == true
+    expect read_file("results/standings.txt")?.starts_with("Standings after 1 of 2 games") == true
+  })
+}
+
 test "a bot that disrupts its own launch forfeits, and the evening goes on" {
   with_bots(() => {
     Exec.spawn.answer_next(each(:failed(:other), :timed_out))
