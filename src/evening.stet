@@ -44,6 +44,9 @@ pub fn Evening.play(edit self) {
 }
 
 fn Evening.play_game(edit self, number: Int, pairing: Pairing, orphans: Orphans) {
+  // The game goes on record, whatever fails during it or afterward.
+  claim Evening.record.calls.size == 1
+
   south = @entrants[pairing.south]
   north = @entrants[pairing.north]
   heading = Heading { number, south: south.name, north: north.name }
