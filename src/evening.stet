@@ -58,8 +58,8 @@ fn Evening.play_game(edit self, number: Int, pairing: Pairing, orphans: Orphans)
 
   last_words = if game.outcome is some(:forfeited(side, _)) { seats.last_words(side) } else { "" }
 
-  // No bot is left by the time anything is saved or printed, as those can block or fail.
-  seats.clear()
+  // The bots are killed before anything is saved or printed, as those can block or fail.
+  seats.clear() catch e { stoppage = :broken("can't kill what a bot left behind: {e}") }
   as_cleanup(() => @record(heading, pairing, game, last_words))
   if stoppage is some(reason) { fail reason }
 }

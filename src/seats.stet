@@ -1,5 +1,4 @@
 // Provides the referee's two bots as real processes.
-import error
 import exec
 import tasks
 import unix
@@ -132,5 +131,5 @@ pub fn Seats.last_words(edit self, side: Side) -> Text {
 // Kills both bots, and all that they started.
 pub fn Seats.clear(edit self) {
   for edit seat in @seats { seat.vacate() }
-  @orphans.kill_all() catch e { fail error.other("can't kill what a bot left behind: {e}") }
+  @orphans.kill_all()
 }
