@@ -77,7 +77,8 @@ pub spec fn Game.differs_only_in_relaunches(self, other: Game) -> Bool {
 }
 
 pub fn Game.note_relaunch(edit self) {
-  // It costs nobody anything.
+  // It goes on record, and costs nobody anything.
+  claim @relaunches == old @relaunches + [@turns.size + 1]
   claim @differs_only_in_relaunches(old self)
 
   @relaunches.push(@turn_number())
