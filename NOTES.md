@@ -4,12 +4,18 @@
 - **What is a "winning move"?** A bot with 25 of the 48 seeds can't be caught, and could argue that
   it had won before it exited. So the house rules end the game there, with the usual sweep.
 - **Must the referee withstand a deliberate attack?** Bots run as the organizer's user, so one can
-  signal the referee, edit its files, write to the opponent's pipe through /proc or set a timer that
-  thaws it. We take "misbehavior" to mean bugs and cheap tricks, and don't sandbox.
+  signal the referee, edit its files, write to the opponent's pipe through /proc, or thaw itself by
+  a timer and hide that it did. We take "misbehavior" to mean bugs and cheap tricks, and don't
+  sandbox.
 - **Whose signal was it?** A bot that catches SIGALRM may get one while frozen from its own timer or
   from its opponent, and /proc doesn't say which. If it dies afterward, rule 3 wins over rule 5, and
-  it's launched again. So a bot whose timer goes off while it's frozen can be excused a real crash.
-  If it lives, it answers for whatever its handler makes it do.
+  it's launched again. So a bot whose timer goes off while it's frozen can be excused a real crash,
+  and one that crashes on purpose gets its thinking time back each time. If it lives, it answers for
+  whatever its handler makes it do. The alternative is a limit on excuses, which an opponent could
+  use up.
+- **Who pays when a bot overloads the machine?** The referee can't tell its helpers' load from any
+  other hold-up, so a bot with many busy helpers is charged up to about a tenth less than it took.
+  The alternative is to charge for hold-ups, including those that aren't the bot's doing.
 
 ## Rules that must always hold
 1. Sowing, captures, extra turns and the final sweep are scored by the house rules, and no seed is

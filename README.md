@@ -77,7 +77,8 @@ stall, flood, play illegally, crash, and start a helper that tries to get away.
   anything else forfeits for the right reason. That never touches the waiting side's clock, and a
   move costs exactly its time, less any free startup.
 - **The record.** Each turn has the right pit and seeds for a capture, seeds swept to each side, and
-  time charged and left. A later ruling doesn't change it.
+  time charged and left. A later ruling doesn't change it. Every game that's begun is handed over
+  to be saved, even if the referee then has to stop.
 - **Answers.** The first finished `move` line within 4096 bytes is the answer, and nothing that's
   printed after it can change that. It's a move just when it has the turn's number and a pit.
 - **Time.** A bot only runs out of time once it has had all of it, and one more look has found no
@@ -86,22 +87,26 @@ stall, flood, play illegally, crash, and start a helper that tries to get away.
 - **Turns.** A bot is only woken once its opponent is reported frozen, or has yet to be launched.
   Only the bot that was woken last can forfeit. One that's reported harmed is never thawed, and gets
   another try at a turn that it would have forfeited. Nobody else does.
-- **Signals.** Given the signals that reached a frozen process, none that could end it is judged
-  harmless, and one from a timer that it handles isn't judged fatal.
+- **Signals.** Given the signals that are waiting for a frozen process, no new one that could end it
+  is judged harmless, and one from a timer that it handles isn't judged fatal.
 - **The tournament.** The schedule has each pair once from each side, and no other game. Given the
   results, each bot has one row, with the right wins, draws, losses, forfeits, points and rank, and
   the rows are in order.
 
-The proofs are about calls that return. They don't rule out a panic or a hang, and they take the
-system's word for what a pipe held and what time it was.
+The proofs are about calls that return. They don't rule out a panic, a hang or a game that's
+left unfinished, and they take the system's word for what a pipe held and what time it was.
 
 ### Only tested
 
 - Launching, freezing, thawing and killing real processes, and so that no bot is left at the end.
-- Finding a bot's helpers, reading their signals from /proc, and noticing that one has died. The
-  tests send each of the 64 signals to a frozen bot, its helper and its parent.
-- Passing a bot's bytes from its pipe to the reading of its answer, and keeping them between turns.
+- Finding and counting a bot's helpers, reading their signals from /proc, and noticing that one has
+  died or been continued. The tests send each of the 64 signals to a frozen bot, its helper and its
+  parent.
+- Pausing, and that a bot is charged about as much time as it really took.
+- Passing a bot's bytes through its helpers and its pipe to the reading of its answer, and keeping
+  them between turns.
 - Taking the options, and handing the scheduled bots to each game and its result to the standings.
+- Saving the results, and keeping a second referee out of their folder.
 - All the text: requests, replays, the quote of a bad answer and the table of standings. The tests
   check each move, clock and standing of the samples' tournament against a separate Kalah.
 
