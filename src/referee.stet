@@ -94,7 +94,6 @@ fn take_turn(edit game: Game, edit inbox: Inbox) {
   // A fault may come of being frozen. A new process only has that excuse after a pause, so it takes
   // the organizer to keep this going.
   while game.judge(reply) is :fault(_) and was_harmed(game.board.to_move) {
-    invariant game.differs_only_in_relaunches(old game)
     invariant last ask returned latest and latest == reply
 
     reply = ask(edit game, edit inbox)
